@@ -1,0 +1,17 @@
+# Notes
+
+## Open questions
+- Does an answer that comes exactly at the deadline count? Here it doesn't: the result is `timeout`,
+  which is the safe side. A failure at that moment isn't retried.
+- Should a signal that comes while FILE is still being loaded print anything? Here it ends the
+  program as it would any other, with no output, since no zone has started.
+
+## Rules that must always hold
+1. A reading that is old, or faster than CALM, never counts as calm.
+2. Nobody is sent back to work until every sensor of the zone has been calm for NEED rounds in a row.
+3. Work stops in the very round in which one of the zone's sensors is unsafe, and no other round
+   stops it.
+4. The alarms don't depend on which sensor answers first.
+5. A dead sensor never holds up another sensor or an alarm, and a late answer never counts.
+6. When the monitor is told to shut down, it's gone within a second and leaves no zone open.
+7. A faulty scenario is refused whole, before anything is polled or printed.
