@@ -1,0 +1,3 @@
+# windwatch
+
+Rehearses wind alarms for scaffolding, as SPEC.md describes.

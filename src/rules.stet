@@ -1,0 +1,67 @@
+// The safety rules: what a reading means, and when a zone stops or opens.
+
+pub type Speed = Int where it >= 0  // in tenths of a metre per second
+pub type Streak = Int where it >= 0
+
+pub type Reason = timeout | failed | stale | wind
+
+// What one round found out from one sensor.
+pub type SensorResult = unsafe(Reason) | calm | breezy
+
+pub type State = stopped | open
+
+pub fn classify(
+  speed: Speed,
+  age: Duration,
+  stop: Speed,
+  calm: Speed,
+  max_age: Duration,
+) -> SensorResult {
+  require calm < stop
+
+  // P1, and then the rest of R5.
+  claim (result is :calm) == (age <= max_age and speed <= calm)
+  claim (result is :unsafe(:stale)) == (age > max_age)
+  claim (result is :unsafe(:wind)) == (age <= max_age and speed >= stop)
+  claim (result is :breezy) == (age <= max_age and calm < speed < stop)
+
+  // A dangerous wind is never passed as safe, however old the reading is.
+  claim if speed >= stop { result is :unsafe(_) }
+
+  if age > max_age { return :unsafe(:stale) }
+  if speed >= stop { return :unsafe(:wind) }
+  if speed <= calm { :calm } else { :breezy }
+}
+
+// Returns a zone's state and streak after a round in which its sensors had these results.
+pub fn advance(
+  state: State,
+  streak: Streak,
+  results: [SensorResult],
+  need: Int,
+) -> (State, Streak) {
+  // P2, P3 and R7.
+  claim if state is :stopped {
+    (result.0 is :open) == (streak + 1 >= need and every found in results { found is :calm })
+  }
+
+  claim if state is :open {
+    (result.0 is :stopped) == any found in results { found is :unsafe(_) }
+  }
+
+  claim result.1 == if results.all(found => found is :calm) { streak + 1 } else { 0 }
+
+  // Whatever came before, nobody is left at work under an unsafe sensor.
+  claim if result.0 is :open {
+    every found in results { found is not :unsafe(_) }
+  }
+
+  is_calm = results.all(found => found is :calm)
+  new_streak = if is_calm { streak + 1 } else { 0 }
+  is_open = match state {
+    :stopped => is_calm and new_streak >= need
+    :open => not results.any(found => found is :unsafe(_))
+  }
+
+  (if is_open { :open } else { :stopped }, new_streak)
+}
