@@ -19,3 +19,14 @@ test "a missing or unreadable file is reported" with scenarios {
     expect run_command(file) == CommandResult { exit_code: 3, stderr: "cannot read\n" }
   })
 }
+
+test "a malformed scenario is reported" with scenarios {
+  contents = each(
+    "config 1 300 150 100 1 5000\nzone a ghost\nsensor s 0:10:0\n",
+    "config 1 300 100 100 1 5000\nzone a s\nsensor s 0:10:0\n",
+  )
+
+  with_scenario(contents, () => {
+    expect run_command("s.txt") == CommandResult { exit_code: 4, stderr: "malformed\n" }
+  })
+}

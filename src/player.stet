@@ -27,5 +27,9 @@ pub Player is Anemometers {
 }
 
 fn reply_after(delay: Duration, reply: Anemometers.read) -> Anemometers.read {
-  if Timer.sleep(delay) is :woke { reply } else { :canceled }
+  match Timer.sleep(delay) {
+    :woke => reply
+    :timed_out | :canceled => :canceled
+    :malformed => :malformed
+  }
 }

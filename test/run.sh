@@ -17,3 +17,7 @@ expect_failure() {
 expect_failure 2 usage
 expect_failure 3 'cannot read' none.txt
 expect_failure 3 'cannot read' .
+
+# A name that looks like an option is still a file.
+echo 'zone a ghost' > ./-bad
+expect_failure 4 malformed -bad

@@ -1,0 +1,103 @@
+const config_line = "config 3 300 150 100 2 5000\n"
+const other_lines = "zone a s\nsensor s\n"
+
+test "lines of every kind are read in any order" {
+  parsed = parse(
+    "sensor s-1 5:10:20 7:fail silent\nzone a t s-1\n{config_line}sensor t\nzone t t\nsensor spare"
+  )
+
+  expect parsed.site.config
+    == Config { rounds: 3, period: 300ms, stop: 150, calm: 100, need: 2, max_age: 5s }
+  expect parsed.site.zones
+    == [Zone { name: "a", sensors: ["t", "s-1"] }, Zone { name: "t", sensors: ["t"] }]
+
+  steps: List<Step> = [:answer(5ms, Reading { speed: 10, age: 20ms }), :failure(7ms), :silent]
+  expect parsed.scripts.steps
+    == Map.of_pairs([("s-1", Deque.of(steps)), ("t", Deque()), ("spare", Deque())])
+}
+
+test "blank lines, extra spaces, CR LF, a byte order mark and leading zeros change nothing" {
+  loose = "\u{feff}\n  \n config  00000000000000000000003 300 150 100 2 5000 \r\n\r\n{other_lines}"
+  expect parse(loose) == parse(config_line + other_lines)
+}
+
+test "numbers may be at their limits" {
+  numbers =
+    each("1 100 1 0 1 0", "1000000000 1000000000 1000000000 999999999 1000000000 1000000000")
+
+  expect parse("config {numbers}\n{other_lines}sensor t 1000000000:1000000000:1000000000") succeeds
+}
+
+test "a config needs six numbers within their limits" {
+  numbers = each(
+    "",
+    "1 100 2 1 1",
+    "1 100 2 1 1 0 0",
+    "0 100 2 1 1 0",
+    "1 99 2 1 1 0",
+    "1 100 2 2 1 0",
+    "1 100 2 3 1 0",
+    "1 100 2 1 0 0",
+    "1 100 2 1 1 1000000001",
+    "1 100 2 1 1 99999999999999999999",
+    "+1 100 2 1 1 0",
+    "1 100 2 1 1 -0",
+    "1 100 2.0 1 1 0",
+    "1 1_000 2 1 1 0",
+  )
+
+  expect parse("config {numbers}\n{other_lines}") fails Malformed {}
+}
+
+test "a scenario needs a config and a zone" {
+  expect parse("") fails Malformed {}
+  expect parse(other_lines) fails Malformed {}
+  expect parse(config_line + "sensor s") fails Malformed {}
+}
+
+test "one bad line spoils a scenario" {
+  line = each(
+    config_line,
+    "zone",
+    "zone b",
+    "zone a s",
+    "zone b s s",
+    "zone b ghost",
+    "zone B s",
+    "zone b\ts",
+    "sensor",
+    "sensor s",
+    "sensor t_1",
+    "sensor é",
+    "Sensor t",
+    "# note",
+    "\t",
+  )
+
+  expect parse(config_line + other_lines + line) fails Malformed {}
+}
+
+test "a bad step is refused, even on a sensor in no zone" {
+  step = each(
+    "5",
+    "fail",
+    "5:10",
+    ":fail",
+    "5::0",
+    "5:10:0:",
+    "5:fail:0",
+    "5:silent",
+    "silent:",
+    "5:-1:0",
+    "1000000001:fail",
+    "1000000001:0:0",
+    "0:1000000001:0",
+    "0:0:1000000001",
+  )
+
+  expect parse("{config_line}{other_lines}sensor t {step}") fails Malformed {}
+}
+
+test "bytes that aren't text are malformed" {
+  expect parse(concat([config_line, other_lines, "sensor ", [255]])) fails Malformed {}
+}

@@ -1,0 +1,15 @@
+// What the monitor knows of a scenario, which is all of it but the steps.
+import ./rules { Speed }
+
+pub data Config {
+  rounds: Int,
+  period: Duration,
+  stop: Speed,
+  calm: Speed,
+  need: Int,
+  max_age: Duration,
+} where calm < stop
+
+pub data Zone { name: Text, sensors: List<Text> } where sensors.size > 0
+
+pub data Site { config: Config, zones: List<Zone> }
