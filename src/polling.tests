@@ -1,0 +1,57 @@
+import sim
+import ./player { Player, Playlist }
+import ./scenario
+
+data Round { results: List<SensorResult>, took: Duration }
+
+// Polls one sensor for each script, in consecutive rounds that have these times to their deadlines.
+fn play(scripts: [Str], time_limits: [Duration]) -> List<Round> {
+  sim.set_max_delay(0ms)
+  sensors = List.filled_by(scripts.size, index => "s{index}")
+  var text = "config 1 600 150 100 1 5000\nzone a {sensors.join(" ")}\n"
+  for index, steps in scripts { text.add("sensor {sensors[index]} {steps}\n") }
+  parsed = scenario.parse(text)
+  with Playlist = copy parsed.scripts, Anemometers = Player {} {
+    time_limits.map(limit => {
+      start = Clock.monotonic()
+      results = poll(sensors, parsed.site.config, start + limit)
+      Round { results: results.values(), took: Clock.monotonic() - start }
+    })
+  }
+}
+
+fn poll_one(steps: Str) -> (SensorResult, Duration) {
+  round = play([steps], [600ms])[0]
+  (round.results[0], round.took)
+}
+
+test poll_one {
+  "599:10:0"                 => (:calm, 599ms)
+  "600:10:0"                 => (:unsafe(:timeout), 600ms)
+  "silent 0:10:0"            => (:unsafe(:timeout), 600ms)
+  "100:fail 200:120:0"       => (:breezy, 300ms)
+  "100:fail 200:fail 0:10:0" => (:unsafe(:failed), 300ms)
+  "400:fail 400:10:0"        => (:unsafe(:timeout), 600ms)
+  "300:fail 300:fail"        => (:unsafe(:timeout), 600ms)
+  "0:10:5001 0:10:0"         => (:unsafe(:stale), 0ms)
+}
+
+test "sensors are called at once, and the round ends with the last answer" {
+  expect play(["400:10:0", "300:200:0", "400:120:0"], [600ms])
+    == [Round { results: [:calm, :unsafe(:wind), :breezy], took: 400ms }]
+}
+
+test "P5: silent sensors delay no call or retry, and don't hold the round past its deadline" {
+  expect play(["silent", "599:10:0", "300:fail 299:10:0", ""], [600ms])
+    == [Round { results: [:unsafe(:timeout), :calm, :calm, :unsafe(:timeout)], took: 600ms }]
+}
+
+test "a failure at the deadline isn't retried" {
+  expect play(["600:fail 0:10:0"], [600ms, 600ms])[1].results == [:calm]
+}
+
+test "a round that starts past its deadline spends a step, and doesn't count the answer" {
+  rounds = play(["0:10:0 0:200:0"], [-1s, 600ms])
+  expect rounds[0].results == [:unsafe(:timeout)]
+  expect rounds[1].results == [:unsafe(:wind)]
+}
