@@ -1,4 +1,5 @@
 // These tests run the real main on a simulated machine.
+import sim
 import server/scenarios { CommandResult, run_command }
 
 // Runs a test's commands on a machine whose file s.txt holds this scenario.
@@ -29,4 +30,95 @@ test "a malformed scenario is reported" with scenarios {
   with_scenario(contents, () => {
     expect run_command("s.txt") == CommandResult { exit_code: 4, stderr: "malformed\n" }
   })
+}
+
+fn expect_output(contents: Str, expected: Str) {
+  with_scenario(contents, () => {
+    sim.set_max_delay(0ms)
+    expect run_command("s.txt") == CommandResult { stdout: expected }
+  })
+}
+
+test "a zone clears after NEED calm rounds, and stops at STOP" with scenarios {
+  contents = """
+    config 3 300 150 100 2 5000
+    zone a s
+    sensor s 0:100:0 0:50:5000 0:150:0
+    """
+  expect_output(contents, "0 STOP a startup\n2 CLEAR a\n3 STOP a s=wind\nEND a stopped\n")
+}
+
+test "a breeze breaks the streak, but doesn't stop an open zone" with scenarios {
+  contents = """
+    config 5 300 150 100 2 5000
+    zone a s
+    sensor s 0:50:0 0:101:0 0:50:0 0:50:0 0:149:0
+    """
+  expect_output(contents, "0 STOP a startup\n4 CLEAR a\nEND a open\n")
+}
+
+test "a stop lists every cause, sorted by sensor" with scenarios {
+  contents = """
+    config 2 400 150 100 1 5000
+    zone a w t s f
+    sensor w 0:10:0 0:200:0
+    sensor t 0:10:0
+    sensor s 0:10:0 0:200:5001
+    sensor f 0:10:0 0:fail 0:fail 0:10:0
+    """
+  expect_output(
+    contents,
+    "0 STOP a startup\n1 CLEAR a\n2 STOP a f=failed,s=stale,t=timeout,w=wind\nEND a stopped\n",
+  )
+}
+
+test "a shared sensor is called once a round" with scenarios {
+  contents = """
+    config 2 600 150 100 1 5000
+    zone b x y
+    zone a x
+    sensor x 300:10:0 0:20:0
+    sensor y 0:10:0 300:160:0
+    """
+  expect_output(
+    contents,
+    "0 STOP a startup\n0 STOP b startup\n1 CLEAR a\n1 CLEAR b\n2 STOP b y=wind\nEND a open\nEND b stopped\n",
+  )
+}
+
+test "a late answer never counts" with scenarios {
+  contents = """
+    config 3 700 150 100 1 5000
+    zone a s
+    sensor s 0:10:0 900:200:0 400:10:0
+    """
+  expect_output(
+    contents,
+    "0 STOP a startup\n1 CLEAR a\n2 STOP a s=timeout\n3 CLEAR a\nEND a open\n",
+  )
+}
+
+test "a retry has the same deadline" with scenarios {
+  contents = """
+    config 2 600 150 100 1 5000
+    zone a s
+    sensor s 0:fail 0:10:0 400:fail 400:10:0
+    """
+  expect_output(contents, "0 STOP a startup\n1 CLEAR a\n2 STOP a s=timeout\nEND a stopped\n")
+}
+
+test "a silent sensor doesn't hold up the others" with scenarios {
+  contents = """
+    config 1 700 150 100 1 5000
+    zone a p
+    zone b q r s
+    sensor p silent
+    sensor q 400:10:0
+    sensor r 400:10:0
+    sensor s 400:10:0
+    """
+  expect_output(
+    contents,
+    "0 STOP a startup\n0 STOP b startup\n1 CLEAR b\nEND a stopped\nEND b open\n",
+  )
 }

@@ -13,3 +13,10 @@ pub data Config {
 pub data Zone { name: Text, sensors: List<Text> } where sensors.size > 0
 
 pub data Site { config: Config, zones: List<Zone> }
+
+// The sensors that are in some zone, once each.
+pub fn Site.zoned_sensors(self) -> List<Text> {
+  var sensors = Set<Text>()
+  for zone in @zones { sensors.extend(zone.sensors) }
+  sensors.keys()
+}

@@ -21,3 +21,19 @@ expect_failure 3 'cannot read' .
 # A name that looks like an option is still a file.
 echo 'zone a ghost' > ./-bad
 expect_failure 4 malformed -bad
+
+cat > site.txt <<END
+config 2 1000 150 100 1 5000
+zone a w t s f
+sensor w 0:10:0 0:200:0
+sensor t 0:10:0 1000:10:0
+sensor s 0:10:0 0:200:5001
+sensor f 0:10:0 0:fail 0:fail 0:10:0
+END
+"$PROGRAM" site.txt > out
+diff - out <<EXPECTED
+0 STOP a startup
+1 CLEAR a
+2 STOP a f=failed,s=stale,t=timeout,w=wind
+END a stopped
+EXPECTED
