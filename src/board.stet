@@ -47,6 +47,20 @@ pub fn Board.judge(edit self, round: Int, results: Results, need: Int) -> Text {
   lines
 }
 
+// Stops every zone, and returns a line for each one that was open.
+pub fn Board.shut_down(edit self, round: Int) -> Text {
+  claim @zones.size == old @zones.size
+  claim every zone in @zones { zone.state is :stopped }
+
+  var lines = ""
+  for edit zone in @zones {
+    if zone.state is :open { lines.add("{round} STOP {zone.name} shutdown\n") }
+    zone.state = :stopped
+  }
+
+  lines
+}
+
 fn causes(sensors: [Text], results: [SensorResult]) -> Text {
   require sensors.size == results.size
 

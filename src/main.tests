@@ -1,6 +1,7 @@
 // These tests run the real main on a simulated machine.
 import sim
-import server/scenarios { CommandResult, run_command }
+import unix
+import server/scenarios { CommandResult, run_command, start_command }
 
 // Runs a test's commands on a machine whose file s.txt holds this scenario.
 fn with_scenario(contents: [u8], scene: fn()) {
@@ -121,4 +122,43 @@ test "a silent sensor doesn't hold up the others" with scenarios {
     contents,
     "0 STOP a startup\n0 STOP b startup\n1 CLEAR b\nEND a stopped\nEND b open\n",
   )
+}
+
+// Round 1 is judged at 2 s and clears a and c. Round 2 starts at 10 s, finds wind at x at once, and
+// is judged at 20 s, when y times out.
+const long_scenario = """
+  config 1000000000 10000 150 100 1 5000
+  zone c x
+  zone b y
+  zone a x
+  sensor x 2000:10:0 0:200:0
+  sensor y 0:120:0
+  """
+
+const startup = "0 STOP a startup\n0 STOP b startup\n0 STOP c startup\n"
+const cleared = "1 CLEAR a\n1 CLEAR c\n"
+const shut_down = "2 STOP a shutdown\n2 STOP c shutdown\n"
+
+table Phase       | at: Duration | before: Str | after: Str {
+  first_round     | 1s           | ""          | ""
+  between_rounds  | 5s           | cleared     | shut_down
+  partly_answered | 15s          | cleared     | shut_down
+  already_stopped | 25s          | "1 CLEAR a\n1 CLEAR c\n2 STOP a x=wind\n2 STOP c x=wind\n" | ""
+}
+
+test "P6: a signal stops every zone, and ends the program within a second" with scenarios {
+  phase = each(Phase.all)
+  signal = each(unix.SignalKind.int, :term)
+  with_scenario(long_scenario, () => {
+    sim.set_max_delay(0ms)
+    process = start_command("s.txt")
+    _ = tasks.sleep(phase.at)
+    expect process.stdout() == startup + phase.before
+
+    process.signal(signal)
+    expect process.wait_for_exit(1s) == 0
+    expect process.stdout()
+      == "{startup}{phase.before}{phase.after}END a stopped\nEND b stopped\nEND c stopped\n"
+    expect process.stderr() == ""
+  })
 }

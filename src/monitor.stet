@@ -1,9 +1,11 @@
 // Runs the rounds on their schedule.
+import tasks
 import ./board { Board }
-import ./polling
-import ./site { Site }
+import ./polling { Results }
+import ./site { Config, Site }
 
-// Passes each group of output lines to `report`.
+// Passes each group of output lines to `report`. If it's canceled, it discards the round that's
+// under way and stops every zone.
 pub fn watch<E>(watched: Site, report: fn(Text) fails E) {
   config = watched.config
   sensors = watched.zoned_sensors()
@@ -13,11 +15,21 @@ pub fn watch<E>(watched: Site, report: fn(Text) fails E) {
   // Each start is worked out from the last, and not from the clock, so that delays don't add up.
   var start = Clock.monotonic()
   for round in 1..=config.rounds {
-    _ = Timer.sleep(max(start - Clock.monotonic(), 0s))
-    deadline = start + config.period
-    report(zones.judge(round, polling.poll(sensors, config, deadline), config.need))
-    start = deadline
+    results = run_round(sensors, config, start) else {
+      report(zones.shut_down(round))
+      break
+    }
+
+    report(zones.judge(round, results, config.need))
+    start += config.period
   }
 
   report(zones.end_lines())
+}
+
+// Waits for the round's start and polls the sensors. Returns none if it's canceled meanwhile.
+fn run_round(sensors: [Text], config: Config, start: MonotonicTime) -> Results? {
+  if Timer.sleep(max(start - Clock.monotonic(), 0s)) is not :woke { return none }
+  results = polling.poll(sensors, config, deadline: start + config.period)
+  if tasks.is_canceled() { none } else { results }
 }
