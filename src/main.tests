@@ -1,5 +1,6 @@
 // These tests run the real main on a simulated machine.
 import sim
+import tasks
 import unix
 import server/scenarios { CommandResult, run_command, start_command }
 
@@ -160,5 +161,15 @@ test "P6: a signal stops every zone, and ends the program within a second" with 
     expect process.stdout()
       == "{startup}{phase.before}{phase.after}END a stopped\nEND b stopped\nEND c stopped\n"
     expect process.stderr() == ""
+  })
+}
+
+test "the program gives up when its reader has gone" with scenarios {
+  with_scenario(long_scenario, () => {
+    process = start_command("s.txt")
+    _ = tasks.sleep(1s)
+    process.close_output()
+    expect process.wait_for_exit(2s) == 1
+    expect process.stderr() == "cannot write\n"
   })
 }

@@ -6,7 +6,7 @@ import ./site { Config, Site }
 
 // Passes each group of output lines to `report`. If it's canceled, it discards the round that's
 // under way and stops every zone.
-pub fn watch<E>(watched: Site, report: fn(Text) fails E) {
+pub fn watch(watched: Site, report: fn(Text)) {
   config = watched.config
   sensors = watched.zoned_sensors()
   var zones = Board.new(watched.zones)

@@ -1,0 +1,45 @@
+// Connects the monitor to signals and to standard output. Printing has a task of its own, so a slow
+// reader can't delay a round or a shutdown.
+import queue
+import sockets { SignalQueue }
+import tasks
+import ./monitor
+import ./site { Site }
+
+// How long the reader gets to take the last lines, out of the second that P6 allows.
+const shutdown_grace = 500ms
+
+pub data OutputLost {}
+
+shared port Unprinted = queue.Queue<Text> { handle }
+
+fn unprinted(take request: queue.Request<Text>) -> queue.Response<Text> {
+  Unprinted.handle(request)
+}
+
+pub fn run(watched: Site, signals: SignalQueue) {
+  with Unprinted = queue.Queue<Text>.new(Size.largest()) {
+    tasks.cancel_when(print_all, () => {
+      (_, signal) = tasks.race(() => monitor.watch(watched, enqueue), () => signals.next())
+      queue.close(unprinted)
+
+      // The printer cancels these waits when it's done. If they end first, it's cut off.
+      if signal is none { _ = signals.next() }
+      _ = tasks.sleep(shutdown_grace)
+    })
+  }
+}
+
+fn enqueue(lines: Text) {
+  if lines.is_empty() { return }
+  if not queue.try_put(unprinted, lines) { panic("the queue is open, and has no limit") }
+}
+
+fn print_all() {
+  while queue.pop(unprinted) is :ok(lines) {
+    // io.write_stdout would go on waiting for 2 s after a cancel.
+    if Stdout.write_unbuffered(lines, more_ms: 0) is not :done { fail OutputLost {} }
+  }
+
+  if tasks.is_canceled() { fail OutputLost {} }
+}

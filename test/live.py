@@ -1,0 +1,68 @@
+#!/usr/bin/env python3
+"""Tests the built program, $PROGRAM, with real signals, pipes and time."""
+import contextlib
+import os
+import signal
+import subprocess
+import time
+
+
+@contextlib.contextmanager
+def running(lines, **options):
+    with open("s.txt", "w") as file:
+        file.write("\n".join(lines))
+    command = [os.environ["PROGRAM"], "s.txt"]
+    pipe = subprocess.PIPE
+    with subprocess.Popen(command, stdout=pipe, stderr=pipe, text=True, **options) as process:
+        try:
+            yield process
+        finally:
+            process.kill()
+
+
+def expect_lines(process, *expected):
+    for line in expected:
+        actual = process.stdout.readline()
+        assert actual == line + "\n", f"expected {line!r}, but got {actual!r}"
+
+
+def signal_stops_zones(number, inherited):
+    scenario = ["config 9 60000 150 100 1 0", "zone a s", "sensor s 0:10:0"]
+    with running(scenario, preexec_fn=lambda: signal.signal(number, inherited)) as process:
+        expect_lines(process, "0 STOP a startup", "1 CLEAR a")
+        process.send_signal(number)
+        assert process.wait(1) == 0
+        assert process.stdout.read() == "2 STOP a shutdown\nEND a stopped\n"
+
+
+# Their startup lines are more than a pipe holds.
+MANY_ZONES = [f"z{index:05}" for index in range(20_000)]
+
+
+def slow_reader_delays_no_round():
+    scenario = ["config 2 1000 150 100 2 0", "sensor s 0:10:0 0:10:0"]
+    with running(scenario + [f"zone {zone} s" for zone in MANY_ZONES]) as process:
+        time.sleep(3)
+        resumed = time.monotonic()
+        for form in ["0 STOP {} startup", "2 CLEAR {}", "END {} open"]:
+            expect_lines(process, *map(form.format, MANY_ZONES))
+        assert process.wait(5) == 0
+        assert time.monotonic() - resumed < 1, "polling waited for the reader"
+
+
+def stuck_reader_delays_no_exit(rounds):
+    scenario = [f"config {rounds} 60000 150 100 1 0", "sensor s 0:10:0"]
+    with running(scenario + [f"zone {zone} s" for zone in MANY_ZONES]) as process:
+        expect_lines(process, "0 STOP z00000 startup")
+        time.sleep(0.2)
+        process.terminate()
+        assert process.wait(1) == 1
+        assert process.stderr.read() == "cannot write\n"
+
+
+signal_stops_zones(signal.SIGTERM, signal.SIG_DFL)
+signal_stops_zones(signal.SIGINT, signal.SIG_DFL)
+signal_stops_zones(signal.SIGINT, signal.SIG_IGN)
+slow_reader_delays_no_round()
+stuck_reader_delays_no_exit(rounds=1)
+stuck_reader_delays_no_exit(rounds=9)
