@@ -1,5 +1,4 @@
 // Runs the rounds on their schedule.
-import tasks
 import ./board { Board }
 import ./polling { Results }
 import ./site { Config, Site }
@@ -30,6 +29,5 @@ pub fn watch(watched: Site, report: fn(Text)) {
 // Waits for the round's start and polls the sensors. Returns none if it's canceled meanwhile.
 fn run_round(sensors: [Text], config: Config, start: MonotonicTime) -> Results? {
   if Timer.sleep(max(start - Clock.monotonic(), 0s)) is not :woke { return none }
-  results = polling.poll(sensors, config, deadline: start + config.period)
-  if tasks.is_canceled() { none } else { results }
+  polling.poll(sensors, config, deadline: start + config.period)
 }

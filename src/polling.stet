@@ -7,10 +7,14 @@ import ./site { Config }
 // Each sensor's result, by its name.
 pub type Results = Map<Text, SensorResult>
 
-// Returns as soon as every sensor has a result. If the caller is canceled, pending calls are
-// reported as timeouts, so it must discard the results.
-pub fn poll(sensors: [Text], config: Config, deadline: MonotonicTime) -> Results {
-  Map.of_pairs(tasks.map(sensors, sensor => (sensor, poll_sensor(sensor, config, deadline))))
+// Returns as soon as every sensor has a result, or with none if the caller is canceled.
+pub fn poll(sensors: [Text], config: Config, deadline: MonotonicTime) -> Results? {
+  found = tasks.map(sensors, sensor => poll_sensor(sensor, config, deadline))
+  if tasks.is_canceled() { return none }
+
+  var results = Results()
+  for index, sensor in sensors { results[sensor] = found[index] }
+  results
 }
 
 fn poll_sensor(sensor: Str, config: Config, deadline: MonotonicTime) -> SensorResult {

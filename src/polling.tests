@@ -14,7 +14,7 @@ fn play(scripts: [Str], time_limits: [Duration]) -> List<Round> {
   with Playlist = copy parsed.scripts, Anemometers = Player {} {
     time_limits.map(limit => {
       start = Clock.monotonic()
-      results = poll(sensors, parsed.site.config, start + limit)
+      results = poll(sensors, parsed.site.config, start + limit) else panic("nothing cancels it")
       Round { results: results.values(), took: Clock.monotonic() - start }
     })
   }
