@@ -15,3 +15,16 @@
 5. A dead sensor never holds up another sensor or an alarm, and a late answer never counts.
 6. When the monitor is told to shut down, it's gone within a second and leaves no zone open.
 7. A faulty scenario is refused whole, before anything is polled or printed.
+
+## Other rules
+- Fields may have several spaces between or around them, and a line of only spaces is blank. A tab is
+  malformed.
+- Lines may end in CR LF, the file may begin with a byte order mark, and numbers may have leading zeros.
+- The one argument is always FILE, even if it looks like an option.
+- A shutdown by signal exits with 0. SIGINT works even if it was ignored when the program started.
+- A signal after the last round has been judged changes no END line.
+- Polling never waits for the reader of standard output. Lines are kept in order until it takes them.
+- If output can't be written, or is still waiting for its reader half a second after a signal was
+  handled, the program prints `cannot write` on standard error and exits with 1.
+- If the machine stalls, the schedule doesn't move. A round whose deadline has already passed still
+  calls each sensor once, and every result is `timeout`.
