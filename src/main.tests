@@ -125,6 +125,29 @@ test "a silent sensor doesn't hold up the others" with scenarios {
   )
 }
 
+test "STOP, CALM and MAXAGE are the scenario's own" with scenarios {
+  (stop, calm, max_age) = each((2, 0, 0), (40, 20, 70), (900, 600, 80_000))
+  contents = """
+    config 6 100 {stop} {calm} 1 {max_age}
+    zone a s
+    sensor s 0:{calm + 1}:0 0:{calm}:{max_age} 0:{stop - 1}:0 0:{stop}:0 0:0:0 0:0:{max_age + 1}
+    """
+  expect_output(
+    contents,
+    "0 STOP a startup\n2 CLEAR a\n4 STOP a s=wind\n5 CLEAR a\n6 STOP a s=stale\nEND a stopped\n",
+  )
+}
+
+test "NEED is the scenario's own, and one breeze starts the count again" with scenarios {
+  need = each(1, 4, 300)
+  contents = """
+    config {2 * need} 100 150 100 {need} 0
+    zone a s
+    sensor s {"0:0:0 ".repeat(need - 1)} 0:101:0 {"0:0:0 ".repeat(need)}
+    """
+  expect_output(contents, "0 STOP a startup\n{2 * need} CLEAR a\nEND a open\n")
+}
+
 // Round 1 is judged at 2 s and clears a and c. Round 2 starts at 10 s, finds wind at x at once, and
 // is judged at 20 s, when y times out.
 const long_scenario = """

@@ -1,10 +1,13 @@
-// Compares the monitor with a model of SPEC.md, which has no tasks and no clock.
+// Compares the monitor with the model of SPEC.md.
+import random
 import sim
 import ./anemometers { Anemometers }
+import ./cases
+import ./model { Case, Limits, Step }
 import ./player { Player, Playlist }
 import ./scenario
 
-// Every case has PERIOD 600, STOP 150, CALM 100 and MAXAGE 5000.
+// These small cases shrink well. They have PERIOD 600, STOP 150, CALM 100 and MAXAGE 5000.
 table Delay   | ms: Int {
   instant     | 0
   short       | 299
@@ -13,25 +16,25 @@ table Delay   | ms: Int {
   too_late    | 900
 }
 
-table Reply  | text: Str  | means: Str {
-  still      | "0:0"      | "calm"
-  at_calm    | "100:0"    | "calm"
-  at_max_age | "50:5000"  | "calm"
-  above_calm | "101:0"    | "breezy"
-  at_stop    | "150:0"    | "wind"
-  too_old    | "150:5001" | "stale"
-  failure    | "fail"     | "failed"
-}
+type Reply = still | at_calm | at_max_age | above_calm | at_stop | too_old | failure
 
 data Call { delay: Delay, reply: Reply }
 type Calls = List<Call> where it.size <= 10
 type Need = Int where 1 <= it <= 3
 
-const rounds = 9
-const model_zones: List<(Text, List<Text>)> = [("a", ["x"]), ("b", ["x", "y"]), ("c", ["y"])]
+const three_zones: List<(Text, List<Text>)> = [("c", ["y"]), ("b", ["y", "x"]), ("a", ["x"])]
 
-fn script(calls: [Call]) -> Text {
-  calls.map(call => "{call.delay.ms}:{call.reply.text}").join(" ")
+fn step_of(call: Call) -> Step {
+  delay = call.delay.ms
+  match call.reply {
+    :still => :answer(delay, 0, 0)
+    :at_calm => :answer(delay, 100, 0)
+    :at_max_age => :answer(delay, 50, 5000)
+    :above_calm => :answer(delay, 101, 0)
+    :at_stop => :answer(delay, 150, 0)
+    :too_old => :answer(delay, 150, 5001)
+    :failure => :failure(delay)
+  }
 }
 
 fn output_of(text: Str) -> Text {
@@ -45,58 +48,24 @@ fn output_of(text: Str) -> Text {
   output
 }
 
-fn model_result(edit calls: List<Call>) -> Text {
-  var elapsed = 0
-  for _ in 0..2 {
-    if calls.is_empty() { return "timeout" }
-    call = calls.remove(0)
-    elapsed += call.delay.ms
-    if elapsed >= 600 { return "timeout" }
-    if call.reply is not :failure { return call.reply.means }
-  }
-
-  "failed"
-}
-
-fn model_output(need: Int, take calls: Map<Text, List<Call>>) -> Text {
-  var output = "", open = Set<Text>(), history = List<Map<Text, Text>>()
-  for (zone, _) in model_zones { output.add("0 STOP {zone} startup\n") }
-  for round in 1..=rounds {
-    var now = Map<Text, Text>()
-    for sensor in calls.keys() { now[sensor] = model_result(edit calls[sensor]) }
-    history.push(now)
-    for (zone, sensors) in model_zones {
-      bad = sensors.filter(sensor => now[sensor] != "calm" and now[sensor] != "breezy")
-      was_calm = history.last_items(need).all(past => sensors.all(sensor => past[sensor] == "calm"))
-      if open.has(zone) and not bad.is_empty() {
-        open.swap_remove(zone)
-        output.add("{round} STOP {zone} {bad.map(sensor => "{sensor}={now[sensor]}").join(",")}\n")
-      } else if not open.has(zone) and round >= need and was_calm {
-        open.add(zone)
-        output.add("{round} CLEAR {zone}\n")
-      }
-    }
-  }
-
-  for (zone, _) in model_zones {
-    output.add("END {zone} {if open.has(zone) { "open" } else { "stopped" }}\n")
-  }
-
-  output
-}
-
 test "the output matches the model's" (need: Need, starts_calm: Bool, x: Calls, y: Calls) {
   lead = List.filled(if starts_calm { need } else { 0 }, Call { delay: :short, reply: :still })
-  text = """
-    config {rounds} 600 150 100 {need} 5000
-    zone c y
-    zone b y x
-    zone a x
-    sensor x {script(lead + x)}
-    sensor y {script(lead + y)}
-    """
+  case = Case {
+    limits: Limits { rounds: 9, period: 600, stop: 150, calm: 100, need, max_age: 5000 },
+    zones: Map.of_pairs(three_zones),
+    steps: Map.of_pairs([("x", (lead + x).map(step_of)), ("y", (lead + y).map(step_of))]),
+  }
 
-  expect output_of(text) == model_output(need, Map.of_pairs([("x", lead + x), ("y", lead + y)]))
+  expect output_of(case.file()) == case.output()
+}
+
+test "the output matches the model's, whatever the limits, zones and sensors" (seed: u32) {
+  var rng = random.new(seed)
+  for _ in 0..5 {
+    case = cases.draw(edit rng)
+    file = case.file()  // It's on both sides, so that a failure shows it.
+    expect (file, output_of(file)) == (file, case.output())
+  }
 }
 
 test "P4: answers give the same output in every order, and in ties" {
