@@ -1,8 +1,10 @@
 // These tests run the real main on a simulated machine.
+import random
 import sim
 import tasks
 import unix
 import server/scenarios { CommandResult, run_command, start_command }
+import ./cases
 
 // Runs a test's commands on a machine whose file s.txt holds this scenario.
 fn with_scenario(contents: [u8], scene: fn()) {
@@ -185,6 +187,81 @@ test "P6: a signal stops every zone, and ends the program within a second" with 
       == "{startup}{phase.before}{phase.after}END a stopped\nEND b stopped\nEND c stopped\n"
     expect process.stderr() == ""
   })
+}
+
+// Sends these signals together, this long after the start, and returns the whole output. The
+// program has to end cleanly within a second.
+fn output_with_signals(contents: Str, after: Duration, signals: [unix.SignalKind]) -> Text {
+  var output = ""
+  with_scenario(contents, () => {
+    sim.set_max_delay(0ms)
+    process = start_command("s.txt")
+    _ = tasks.sleep(after)
+    for signal in signals { process.signal(signal) }
+    expect process.wait_for_exit(1s) == 0
+    expect process.stderr() == ""
+    output = process.stdout()
+  })
+
+  output
+}
+
+const signal_runs: List<List<unix.SignalKind>> = [
+  [:int],
+  [:term],
+  [:int, :int],
+  [:term, :term],
+  [:int, :term],
+  [:term, :int],
+]
+
+// Round 1 clears the zone. In round 2, from 10 s to 20 s, the sensor fails at 12 s and is retried.
+fn scenario_with_retry(rounds: Int, retry: Str) -> Text {
+  "config {rounds} 10000 150 100 1 0\nzone a s\nsensor s 0:0:0 2000:fail {retry} 0:0:0"
+}
+
+const round_2_discarded = "0 STOP a startup\n1 CLEAR a\n2 STOP a shutdown\nEND a stopped\n"
+
+test "P6: signals during a retry discard the round, even the last" with scenarios {
+  contents = scenario_with_retry(each(2, 9), each("3000:0:0", "3000:200:0", "3000:fail", "silent"))
+  signals = signal_runs[each(0..signal_runs.size)]
+  expect output_with_signals(contents, each(12s, 13s, 14_999ms), signals) == round_2_discarded
+}
+
+test "P6: a round that ends just as a signal is sent is judged or discarded whole" with scenarios {
+  (retry, end, stop_line) = each(
+    ("3000:0:0", 15s, "3 STOP a shutdown"),
+    ("3000:200:0", 15s, "2 STOP a s=wind"),
+    ("3000:fail", 15s, "2 STOP a s=failed"),
+    ("silent", 20s, "2 STOP a s=timeout"),
+  )
+
+  contents = scenario_with_retry(9, "{retry} silent")
+  judged = "0 STOP a startup\n1 CLEAR a\n{stop_line}\nEND a stopped\n"
+  offset = each(-1ms, 0ms, 1ms)
+  output = output_with_signals(contents, end + offset, [each(unix.SignalKind.int, :term)])
+  expect (offset <= 0ms and output == round_2_discarded) or (offset >= 0ms and output == judged)
+}
+
+test "P6: with signals in any round, the output matches the model's" (seed: u32) with scenarios {
+  var rng = random.new(seed)
+  case = cases.draw(edit rng)
+  rounds = case.rounds()
+  round = rounds[rng.below(rounds.size)]
+  moments = [
+    round.start,
+    round.judged_at - 1,
+    round.judged_at,
+    round.start + rng.below(case.limits.period),
+  ]
+  moment = max(moments[rng.below(moments.size)], 1)  // At 0, FILE is still being loaded.
+  output = output_with_signals(case.file(), moment * 1ms, signal_runs[rng.below(signal_runs.size)])
+
+  // These differ only if a round ends at that very moment, when either may come first.
+  fewest = rounds.count(past => past.judged_at < moment)
+  most = rounds.count(past => past.judged_at <= moment)
+  allowed = List.filled_by(most - fewest + 1, extra => case.output_after(fewest + extra))
+  expect allowed.has(output)
 }
 
 test "the program gives up when its reader has gone" with scenarios {

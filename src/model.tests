@@ -22,42 +22,67 @@ pub fn Case.file(self) -> Text {
   text
 }
 
-// Spends a sensor's steps for one round, and returns its result.
-fn next_result(edit steps: List<Step>, limits: Limits) -> Text {
+// Spends a sensor's steps for one round, and returns its result and how long that took.
+fn next_result(edit steps: List<Step>, limits: Limits) -> (Text, Int) {
+  timeout: (Text, Int) = ("timeout", limits.period)
   var elapsed = 0
   for _ in 0..2 {
-    if steps.is_empty() { return "timeout" }
+    if steps.is_empty() { return timeout }
     match steps.remove(0) {
-      :silent => return "timeout"
+      :silent => return timeout
       :failure(delay) => {
         elapsed += delay
-        if elapsed >= limits.period { return "timeout" }
+        if elapsed >= limits.period { return timeout }
       }
       :answer(delay, speed, age) => {
-        if elapsed + delay >= limits.period { return "timeout" }
-        if age > limits.max_age { return "stale" }
-        if speed >= limits.stop { return "wind" }
-        return if speed <= limits.calm { "calm" } else { "breezy" }
+        elapsed += delay
+        if elapsed >= limits.period { return timeout }
+        if age > limits.max_age { return ("stale", elapsed) }
+        if speed >= limits.stop { return ("wind", elapsed) }
+        return (if speed <= limits.calm { "calm" } else { "breezy" }, elapsed)
       }
     }
   }
 
-  "failed"
+  ("failed", elapsed)
 }
 
-pub fn Case.output(self) -> Text {
+pub data Round { start: Int, judged_at: Int, results: Map<Text, Text> }
+
+pub fn Case.rounds(self) -> List<Round> {
+  zoned = @steps.keys().filter(sensor => @zones.any((_, sensors) => sensors.has(sensor)))
+  var rounds = List<Round>(), steps = copy @steps
+  for index in 0..@limits.rounds {
+    start = index * @limits.period
+    var round = Round { start, judged_at: start, results: Map() }
+    for sensor in zoned {
+      (found, took) = next_result(edit steps[sensor], @limits)
+      round.results[sensor] = found
+      round.judged_at = max(round.judged_at, start + took)
+    }
+
+    rounds.push(round)
+  }
+
+  rounds
+}
+
+pub fn Case.output(self) -> Text { @output_after(@limits.rounds) }
+
+// The whole output if only this many rounds are judged, and a signal cuts off any others.
+pub fn Case.output_after(self, judged: Int) -> Text {
   need = @limits.need
   names = @zones.keys().sorted()
-  var output = "", open = Set<Text>(), history = List<Map<Text, Text>>(), steps = copy @steps
+  history = @rounds().map(round => round.results)
+  var output = "", open = Set<Text>()
   for zone in names { output.add("0 STOP {zone} startup\n") }
-  for round in 1..=@limits.rounds {
-    var now = Map<Text, Text>()
-    for sensor in steps.keys() { now[sensor] = next_result(edit steps[sensor], @limits) }
-    history.push(now)
+  for round in 1..=judged {
+    now = history[round - 1]
+    recent = history[..round].last_items(need)
     for zone in names {
       sensors = @zones[zone].sorted()
       bad = sensors.filter(sensor => now[sensor] != "calm" and now[sensor] != "breezy")
-      was_calm = history.last_items(need).all(past => sensors.all(sensor => past[sensor] == "calm"))
+      was_calm = recent.all(past => sensors.all(sensor => past[sensor] == "calm"))
       if open.has(zone) and not bad.is_empty() {
         open.swap_remove(zone)
         output.add("{round} STOP {zone} {bad.map(sensor => "{sensor}={now[sensor]}").join(",")}\n")
@@ -66,6 +91,11 @@ pub fn Case.output(self) -> Text {
         output.add("{round} CLEAR {zone}\n")
       }
     }
+  }
+
+  if judged < @limits.rounds {
+    for zone in open.keys().sorted() { output.add("{judged + 1} STOP {zone} shutdown\n") }
+    open.clear()
   }
 
   for zone in names {
