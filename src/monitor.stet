@@ -4,8 +4,9 @@ import ./polling { Results }
 import ./site { Config, Site }
 
 // Passes each group of output lines to `report`. If it's canceled, it discards the round that's
-// under way and stops every zone.
-pub fn watch(watched: Site, report: fn(Text)) {
+// under way and stops every zone. It does the same if `should_stop` says so, which it asks just
+// before it judges a round.
+pub fn watch(watched: Site, report: fn(Text), should_stop: fn() -> Bool) {
   config = watched.config
   sensors = watched.zoned_sensors()
   var zones = Board.new(watched.zones)
@@ -14,12 +15,13 @@ pub fn watch(watched: Site, report: fn(Text)) {
   // Each start is worked out from the last, and not from the clock, so that delays don't add up.
   var start = Clock.monotonic()
   for round in 1..=config.rounds {
-    results = run_round(sensors, config, start) else {
+    if run_round(sensors, config, start) is some(results) and not should_stop() {
+      report(zones.judge(round, results, config.need))
+    } else {
       report(zones.shut_down(round))
       break
     }
 
-    report(zones.judge(round, results, config.need))
     start += config.period
   }
 

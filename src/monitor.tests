@@ -42,7 +42,7 @@ fn output_of(text: Str) -> Text {
   parsed = scenario.parse(text)
   var output = ""
   with Playlist = copy parsed.scripts, Anemometers = Player {} {
-    watch(parsed.site, lines => output.add(lines))
+    watch(parsed.site, lines => output.add(lines), () => false)
   }
 
   output
@@ -104,7 +104,7 @@ test "rounds keep to their schedule, and are reported as soon as they have every
   began = Clock.monotonic()
   var times = List<Duration>()
   with Playlist = copy parsed.scripts, Anemometers = Player {} {
-    watch(parsed.site, _ => times.push(Clock.monotonic() - began))
+    watch(parsed.site, _ => times.push(Clock.monotonic() - began), () => false)
     expect Playlist.spend_step("spare") == :failure(1ms)  // It's in no zone, so it wasn't called.
   }
 

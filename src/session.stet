@@ -20,14 +20,32 @@ fn unprinted(take request: queue.Request<Text>) -> queue.Response<Text> {
 pub fn run(watched: Site, signals: SignalQueue) {
   with Unprinted = queue.Queue<Text>.new(Size.largest()) {
     tasks.cancel_when(print_all, () => {
-      (_, signal) = tasks.race(() => monitor.watch(watched, enqueue), () => signals.next())
+      was_signaled = watch_until_signal(watched, signals)
       queue.close(unprinted)
 
       // The printer cancels these waits when it's done. If they end first, it's cut off.
-      if signal is none { _ = signals.next() }
+      if not was_signaled { _ = signals.next() }
       _ = tasks.sleep(shutdown_grace)
     })
   }
+}
+
+// Returns whether a signal came.
+fn watch_until_signal(watched: Site, signals: SignalQueue) -> Bool {
+  // A signal that's due together with a round's last answer can lose the race. So the monitor also
+  // looks for one itself, or it could leave a zone open after the last round.
+  var was_pending = false
+  (_, signal) = tasks.race(
+    () => monitor.watch(watched, enqueue, () => {
+      was_pending = signals.next(wait: 0s) is not none
+
+      // The other side may have taken the signal, and need a turn to cancel this one.
+      was_pending or tasks.sleep(0s) is not :woke or tasks.is_canceled()
+    }),
+    () => signals.next(),
+  )
+
+  was_pending or signal is not none
 }
 
 fn enqueue(lines: Text) {

@@ -35,6 +35,21 @@ def signal_stops_zones(number, inherited):
         assert process.stdout.read() == "2 STOP a shutdown\nEND a stopped\n"
 
 
+def signal_during_stall_discards_round(stall):
+    """When the program resumes, a signal is waiting, and so is the last answer or the deadline."""
+    scenario = ["config 2 1500 150 100 1 0", "zone a s", "sensor s 0:10:0 1000:10:0"]
+    with running(scenario) as process:
+        expect_lines(process, "0 STOP a startup", "1 CLEAR a")
+        time.sleep(1.6)
+        process.send_signal(signal.SIGSTOP)
+        os.waitpid(process.pid, os.WUNTRACED)
+        process.terminate()
+        time.sleep(stall)
+        process.send_signal(signal.SIGCONT)
+        assert process.wait(1) == 0
+        assert process.stdout.read() == "2 STOP a shutdown\nEND a stopped\n"
+
+
 # Their startup lines are more than a pipe holds.
 MANY_ZONES = [f"z{index:05}" for index in range(20_000)]
 
@@ -63,6 +78,8 @@ def stuck_reader_delays_no_exit(rounds):
 signal_stops_zones(signal.SIGTERM, signal.SIG_DFL)
 signal_stops_zones(signal.SIGINT, signal.SIG_DFL)
 signal_stops_zones(signal.SIGINT, signal.SIG_IGN)
+signal_during_stall_discards_round(stall=1)
+signal_during_stall_discards_round(stall=1.5)
 slow_reader_delays_no_round()
 stuck_reader_delays_no_exit(rounds=1)
 stuck_reader_delays_no_exit(rounds=9)
