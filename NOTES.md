@@ -21,7 +21,8 @@
   malformed.
 - Lines may end in CR LF, the file may begin with a byte order mark, and numbers may have leading zeros.
 - The one argument is always FILE, even if it looks like an option.
-- A shutdown by signal exits with 0. SIGINT works even if it was ignored when the program started.
+- A shutdown by signal exits with 0, and further signals change nothing.
+- SIGINT works even if it was ignored when the program started.
 - A signal that has arrived by the time a round would be judged discards that round, even if every
   sensor has answered.
 - A signal after the last round has been judged changes no END line.

@@ -3,6 +3,7 @@
 // Rehearses the wind alarms of the scenario in FILE.
 import io
 import sockets
+import tasks
 import ./anemometers { Anemometers }
 import ./player { Player, Playlist }
 import ./scenario { Scenario }
@@ -15,10 +16,11 @@ fn main() -> u8 {
 
   with Playlist = take scripts, Anemometers = Player {} {
     // Unlike until_signal, this gets SIGINT even in a script's background job.
-    sockets.receive_signals([:int, :term], signals => session.run(site, signals)) catch _ {
-      return io.report(1, "cannot write")
-    }
-  }
+    sockets.receive_signals([:int, :term], signals => {
+      session.run(site, signals) catch _ { tasks.quit(io.report(1, "cannot write")) }
 
-  0
+      // On the way back out of main, a further signal would kill the program.
+      tasks.quit(0)
+    })
+  }
 }

@@ -1,6 +1,7 @@
 #!/usr/bin/env python3
 """Tests the built program, $PROGRAM, with real signals, pipes and time."""
 import contextlib
+import itertools
 import os
 import signal
 import subprocess
@@ -54,6 +55,24 @@ def signal_during_stall_discards_round(stall):
 MANY_ZONES = [f"z{index:05}" for index in range(20_000)]
 
 
+def more_signals_change_nothing(first, second):
+    """The second signal comes at once, or when the program has printed all and is exiting."""
+    scenario = ["config 9 60000 150 100 1 0", "zone a s", "sensor s 0:10:0"]
+    spares = [f"sensor s{index} silent" for index in range(100_000)]  # These take a while to free.
+    for is_late in [False, True]:
+        with running(scenario + spares) as process:
+            expect_lines(process, "0 STOP a startup", "1 CLEAR a")
+            process.send_signal(first)
+            if not is_late:
+                process.send_signal(second)
+            expect_lines(process, "2 STOP a shutdown", "END a stopped")
+            if is_late:
+                time.sleep(0.0005)
+                process.send_signal(second)
+            assert process.wait(1) == 0
+            assert process.stdout.read() == ""
+
+
 def slow_reader_delays_no_round():
     scenario = ["config 2 1000 150 100 2 0", "sensor s 0:10:0 0:10:0"]
     with running(scenario + [f"zone {zone} s" for zone in MANY_ZONES]) as process:
@@ -80,6 +99,8 @@ signal_stops_zones(signal.SIGINT, signal.SIG_DFL)
 signal_stops_zones(signal.SIGINT, signal.SIG_IGN)
 signal_during_stall_discards_round(stall=1)
 signal_during_stall_discards_round(stall=1.5)
+for pair in itertools.product([signal.SIGINT, signal.SIGTERM], repeat=2):
+    more_signals_change_nothing(*pair)
 slow_reader_delays_no_round()
 stuck_reader_delays_no_exit(rounds=1)
 stuck_reader_delays_no_exit(rounds=9)
