@@ -28,6 +28,7 @@
 - A signal after the last round has been judged changes no END line.
 - Polling never waits for the reader of standard output. Lines are kept in order until it takes them.
 - If output can't be written, or is still waiting for its reader half a second after a signal was
-  handled, the program prints `cannot write` on standard error and exits with 1.
+  handled, the program prints `cannot write` on standard error and exits with 1. That line is
+  dropped if standard error has no room for it.
 - If the machine stalls, the schedule doesn't move. A round whose deadline has already passed still
   calls each sensor once, and every result is `timeout`.

@@ -17,10 +17,21 @@ fn main() -> u8 {
   with Playlist = take scripts, Anemometers = Player {} {
     // Unlike until_signal, this gets SIGINT even in a script's background job.
     sockets.receive_signals([:int, :term], signals => {
-      session.run(site, signals) catch _ { tasks.quit(io.report(1, "cannot write")) }
+      session.run(site, signals) catch _ {
+        report_lost_output()
+        tasks.quit(1)
+      }
 
       // On the way back out of main, a further signal would kill the program.
       tasks.quit(0)
     })
+  }
+}
+
+// After `2>&1`, standard error has the same stuck reader, and io.report would wait seconds for it.
+fn report_lost_output() {
+  match Exec.standard_stream(:error) {
+    :ok(stderr) => _ = Net.write_some(stderr, "cannot write\n")
+    :failed(_) => Log.line("cannot write")
   }
 }

@@ -9,12 +9,12 @@ import time
 
 
 @contextlib.contextmanager
-def running(lines, **options):
+def running(lines, stderr=subprocess.PIPE, **options):
     with open("s.txt", "w") as file:
         file.write("\n".join(lines))
     command = [os.environ["PROGRAM"], "s.txt"]
     pipe = subprocess.PIPE
-    with subprocess.Popen(command, stdout=pipe, stderr=pipe, text=True, **options) as process:
+    with subprocess.Popen(command, stdout=pipe, stderr=stderr, text=True, **options) as process:
         try:
             yield process
         finally:
@@ -94,6 +94,15 @@ def stuck_reader_delays_no_exit(rounds):
         assert process.stderr.read() == "cannot write\n"
 
 
+def stuck_reader_of_both_streams_delays_no_exit():
+    scenario = ["config 9 60000 150 100 1 0", "sensor s 0:10:0"]
+    with running(scenario + [f"zone {zone} s" for zone in MANY_ZONES], subprocess.STDOUT) as process:
+        expect_lines(process, "0 STOP z00000 startup")
+        time.sleep(0.2)
+        process.terminate()
+        assert process.wait(1) == 1
+
+
 signal_stops_zones(signal.SIGTERM, signal.SIG_DFL)
 signal_stops_zones(signal.SIGINT, signal.SIG_DFL)
 signal_stops_zones(signal.SIGINT, signal.SIG_IGN)
@@ -104,3 +113,4 @@ for pair in itertools.product([signal.SIGINT, signal.SIGTERM], repeat=2):
 slow_reader_delays_no_round()
 stuck_reader_delays_no_exit(rounds=1)
 stuck_reader_delays_no_exit(rounds=9)
+stuck_reader_of_both_streams_delays_no_exit()

@@ -37,3 +37,9 @@ diff - out <<EXPECTED
 2 STOP a f=failed,s=stale,t=timeout,w=wind
 END a stopped
 EXPECTED
+
+# Lost output is reported, without harm to what else is written to standard error's file.
+if [ -w /dev/full ]; then
+  { echo before >&2; "$PROGRAM" site.txt > /dev/full || echo "exit $?" >&2; } 2> err
+  printf 'before\ncannot write\nexit 1\n' | diff - err
+fi
