@@ -9,7 +9,23 @@ pub type Results = Map<Text, SensorResult>
 
 // Returns as soon as every sensor has a result, or with none if the caller is canceled.
 pub fn poll(sensors: [Text], config: Config, deadline: MonotonicTime) -> Results? {
+  // R2: each sensor is polled once, and its result is filed under its own name.
+  claim if result is not none { poll_sensor.calls.size == sensors.size }
+  claim if result is some(results) {
+    every sensor in sensors {
+      any poll_sensor(polled, _, _) returned found {
+        polled == sensor and results.get(sensor) == found
+      }
+    }
+  }
+
   found = tasks.map(sensors, sensor => poll_sensor(sensor, config, deadline))
+  prove every index, sensor in sensors {
+    any poll_sensor(polled, _, _) returned its_result {
+      polled == sensor and its_result == found[index]
+    }
+  }
+
   if tasks.is_canceled() { return none }
 
   var results = Results()
@@ -18,6 +34,35 @@ pub fn poll(sensors: [Text], config: Config, deadline: MonotonicTime) -> Results
 }
 
 fn poll_sensor(sensor: Str, config: Config, deadline: MonotonicTime) -> SensorResult {
+  // R3: it calls only this sensor, and a second time only after a failure.
+  claim before Anemometers.read(called) { called == sensor }
+  claim 1 <= Anemometers.read.calls.size <= 2
+  claim before Anemometers.read(_) {
+    not Anemometers.read called or Anemometers.read returned :failed | :malformed
+  }
+
+  claim before read_before(_, limit) { limit == deadline }
+  claim if result is :unsafe(:failed) { Anemometers.read.calls.size == 2 }
+
+  // R5, by the scenario's own limits.
+  claim last read_before returned reply and match reply {
+    :answered(reading) =>
+      result == rules.classify(reading.speed, reading.age, config.stop, config.calm, config.max_age)
+    :failed | :malformed => result is :unsafe(:failed)
+    :timed_out | :canceled => result is :unsafe(:timeout)
+  }
+
+  // A sensor never passes as safe unless it really answered, with a fresh reading below STOP, and
+  // the clock was then short of the deadline.
+  claim if result is not :unsafe(_) {
+    last Anemometers.read returned :answered(reading)
+      and reading.age <= config.max_age
+      and reading.speed < config.stop
+      and (result is :breezy or reading.speed <= config.calm)
+      and last Clock.monotonic returned now
+      and now < deadline
+  }
+
   var reply = read_before(sensor, deadline)
   if reply is :failed | :malformed { reply = read_before(sensor, deadline) }
   match reply {
@@ -29,6 +74,13 @@ fn poll_sensor(sensor: Str, config: Config, deadline: MonotonicTime) -> SensorRe
 }
 
 fn read_before(sensor: Str, deadline: MonotonicTime) -> Anemometers.read {
+  // R4: a reply counts only if the clock, read after it came, is short of the deadline.
+  claim if result is not :timed_out {
+    after Anemometers.read(_) returned reply {
+      reply == result and any Clock.monotonic returned now { now < deadline }
+    }
+  }
+
   // With no time at all, the call wouldn't be made. A round that starts late, as it does on a
   // stalled machine, still has to call each sensor, or later rounds would get this one's steps.
   time_left = max(deadline - Clock.monotonic(), 1us)

@@ -16,6 +16,15 @@ pub data Site { config: Config, zones: List<Zone> }
 
 // The sensors that are in some zone, once each.
 pub fn Site.zoned_sensors(self) -> List<Text> {
+  claim result.all_distinct(sensor => sensor)
+  claim every zone in @zones {
+    every sensor in zone.sensors { result.has(sensor) }
+  }
+
+  claim every sensor in result {
+    any zone in @zones { zone.sensors.has(sensor) }
+  }
+
   var sensors = Set<Text>()
   for zone in @zones { sensors.extend(zone.sensors) }
   sensors.keys()
