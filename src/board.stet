@@ -19,6 +19,12 @@ pub type Board {
 
 type ZoneStatus { name: Text, sensors: List<Text>, state: State = :stopped, streak: Streak = 0 }
 
+pub spec fn Board.rounds_judged(self) -> Int { @history.size }
+
+pub spec fn Board.is_all_stopped(self) -> Bool {
+  every zone in @zones { zone.state is :stopped }
+}
+
 spec fn is_calm(sensors: [Text], round: Results) -> Bool {
   every sensor in sensors { round.get(sensor) is some(:calm) }
 }
@@ -117,7 +123,7 @@ pub fn Board.judge(edit self, round: Int, results: Results, need: Int) -> Text {
 // Stops every zone, and returns a line for each one that was open.
 pub fn Board.shut_down(edit self, round: Int) -> Text {
   claim has_same_zones(@zones, old @zones) and identical(@history, old @history)
-  claim every zone in @zones { zone.state is :stopped }
+  claim @is_all_stopped()
 
   var lines = ""
   for edit zone in @zones {

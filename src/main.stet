@@ -5,9 +5,23 @@ import io
 import sockets
 import tasks
 import ./anemometers { Anemometers }
+import ./monitor
 import ./player { Player, Playlist }
+import ./polling
 import ./scenario { Scenario }
 import ./session
+
+// Nothing is polled or printed until the whole file has been accepted, and it's that site that's
+// watched.
+claim never uses Console except [session.run]
+claim never uses Stdout except [session.run]
+claim never uses Player.read except [polling.poll]
+claim never uses polling.poll except [monitor.watch]
+claim before session.run(_, _) { scenario.parse returned _ }
+
+claim before monitor.watch(watched, _, _) {
+  any scenario.parse(_) returned parsed { parsed.site == watched }
+}
 
 fn main() -> u8 {
   [file] = Env.args() else return io.report(2, "usage")

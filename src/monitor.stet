@@ -7,6 +7,26 @@ import ./site { Config, Site }
 // under way and stops every zone. It does the same if `should_stop` says so, which it asks just
 // before it judges a round.
 pub fn watch(watched: Site, report: fn(Text), should_stop: fn() -> Bool) {
+  // The zones, the sensors and the limits are the scenario's own.
+  claim before Board.new(listed) { listed == watched.zones }
+  claim before polling.poll(polled, _, _) { polled == watched.zoned_sensors() }
+  claim before polling.poll_sensor(_, limits, _) { limits == watched.config }
+  claim before Board.judge(_, _, _, need) { need == watched.config.need }
+
+  // Round K is judged by the Kth poll's results, on a board that has seen every round before it.
+  claim before Board.judge(judging, number, judged, _) {
+    number == polling.poll.calls.size
+      and number == judging.rounds_judged() + 1
+      and last polling.poll returned some(polled)
+      and identical(polled, judged)
+  }
+
+  // A run that's cut short ends with no zone open.
+  claim Board.end_lines called
+  claim before Board.end_lines(ending) {
+    ending.rounds_judged() == watched.config.rounds or ending.is_all_stopped()
+  }
+
   config = watched.config
   sensors = watched.zoned_sensors()
   var zones = Board.new(watched.zones)

@@ -11,6 +11,10 @@ pub data Scenario { site: Site, scripts: Scripts }
 pub data Malformed {}
 
 pub fn parse(contents: [u8]) -> Scenario {
+  claim if succeeds {
+    any parse_config(_) returned parsed { parsed == result.site.config }
+  }
+
   text = contents.utf8() else fail Malformed {}
   var configs = List<Config>(), zones = List<Zone>(), steps = Map<Text, Deque<Step>>()
   for line in text.lines() {
@@ -34,7 +38,20 @@ pub fn parse(contents: [u8]) -> Scenario {
   Scenario { site: Site { config, zones }, scripts: Scripts { steps } }
 }
 
+spec fn written(field: Str) -> Int { value_of_digits(field, 10) }
+
 fn parse_config(fields: [Str]) -> Config {
+  // Each limit is the number that's written in its place.
+  claim if succeeds {
+    fields.size == 6
+      and result.rounds == written(fields[0])
+      and result.period == written(fields[1]) * 1ms
+      and result.stop == written(fields[2])
+      and result.calm == written(fields[3])
+      and result.need == written(fields[4])
+      and result.max_age == written(fields[5]) * 1ms
+  }
+
   [rounds, period, stop, calm, need, max_age] = fields.map(parse_number) else fail Malformed {}
   if rounds < 1 or need < 1 or period < min_period_ms or calm >= stop { fail Malformed {} }
   Config { rounds, period: period * 1ms, stop, calm, need, max_age: max_age * 1ms }

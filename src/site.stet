@@ -8,7 +8,7 @@ pub data Config {
   calm: Speed,
   need: Int,
   max_age: Duration,
-} where calm < stop
+} where rounds >= 1 and need >= 1 and calm < stop
 
 pub data Zone { name: Text, sensors: List<Text> } where sensors.size > 0
 
