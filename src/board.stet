@@ -58,6 +58,14 @@ spec fn has_same_zones(now: [ZoneStatus], before: [ZoneStatus]) -> Bool {
   }
 }
 
+spec fn announcement(round: Int, was: ZoneStatus, now: State, results: Results) -> [u8] {
+  match (was.state, now) {
+    (:stopped, :open) => "{round} CLEAR {was.name}\n".bytes
+    (:open, :stopped) => "{round} STOP {was.name} {causes(was.sensors, results)}\n".bytes
+    else => []
+  }
+}
+
 pub fn Board.new(zones: [Zone]) -> Board {
   claim result.zones.size == zones.size and result.history.size == 0
   claim every zone in zones {
@@ -100,15 +108,22 @@ pub fn Board.judge(edit self, round: Int, results: Results, need: Int) -> Text {
     }
   }
 
+  // Every change is announced, and nothing else is.
+  claim result.bytes == range_list(0, @zones.size)
+    .flat_map(index => announcement(round, (old @zones)[index], @zones[index].state, results))
+
   var lines = ""
-  for edit zone in @zones {
+  for done, edit zone in @zones {
+    invariant lines.bytes == range_list(0, done)
+      .flat_map(index => announcement(round, (old @zones)[index], @zones[index].state, results))
+
     found =
       zone.sensors.map(sensor => results.get(sensor) else panic("each zoned sensor is polled"))
     (state, streak) = rules.advance(zone.state, zone.streak, found, need)
     if state != zone.state {
       lines.add(match state {
         :open => "{round} CLEAR {zone.name}\n"
-        :stopped => "{round} STOP {zone.name} {causes(zone.sensors, found)}\n"
+        :stopped => "{round} STOP {zone.name} {causes(zone.sensors, results)}\n"
       })
     }
 
@@ -124,6 +139,9 @@ pub fn Board.judge(edit self, round: Int, results: Results, need: Int) -> Text {
 pub fn Board.shut_down(edit self, round: Int) -> Text {
   claim has_same_zones(@zones, old @zones) and identical(@history, old @history)
   claim @is_all_stopped()
+  claim result.bytes == (old @zones)
+    .filter(zone => zone.state is :open)
+    .flat_map(zone => "{round} STOP {zone.name} shutdown\n".bytes)
 
   var lines = ""
   for edit zone in @zones {
@@ -134,12 +152,10 @@ pub fn Board.shut_down(edit self, round: Int) -> Text {
   lines
 }
 
-fn causes(sensors: [Text], results: [SensorResult]) -> Text {
-  require sensors.size == results.size
-
+fn causes(sensors: [Text], results: Results) -> Text {
   var listed = List<Text>()
-  for index, sensor in sensors {
-    if results[index] is :unsafe(reason) { listed.push("{sensor}={reason.name}") }
+  for sensor in sensors {
+    if results[sensor] is :unsafe(reason) { listed.push("{sensor}={reason.name}") }
   }
 
   listed.join(",")
