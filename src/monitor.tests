@@ -110,3 +110,57 @@ test "rounds keep to their schedule, and are reported as soon as they have every
 
   expect times == [0ms, 250ms, 1200ms, 1300ms, 1300ms]
 }
+
+test "P5: every round is judged when the model says, in any order of tasks" (seed: u32) {
+  sim.set_max_delay(0ms)
+  var rng = random.new(seed)
+  case = cases.draw(edit rng)
+  parsed = scenario.parse(case.file())
+  began = Clock.monotonic()
+  var times = List<Int>(), output = ""
+  with Playlist = copy parsed.scripts, Anemometers = Player {} {
+    simulate(
+      only: [],
+      () => watch(
+        parsed.site,
+        lines => {
+          times.push((Clock.monotonic() - began).ms())
+          output.add(lines)
+        },
+        () => false,
+      ),
+    )
+  }
+
+  judged = case.rounds().map(round => round.judged_at)
+  expect times == [0] + judged + judged.last_items(1)
+  expect output == case.output()
+}
+
+test "a stall doesn't move the schedule" {
+  sim.set_max_delay(0ms)
+  parsed =
+    scenario.parse("config 4 600 150 100 1 0\nzone a s\nsensor s 0:0:0 0:0:0 400:0:0 100:0:0")
+  began = Clock.monotonic()
+  var output = ""
+  with Playlist = copy parsed.scripts, Anemometers = Player {} {
+    watch(
+      parsed.site,
+      lines => {
+        for line in lines.lines() { output.add("{(Clock.monotonic() - began).ms()}: {line}\n") }
+
+        // This misses all of round 2, and leaves round 3 too little time.
+        if lines == "1 CLEAR a\n" { _ = Timer.sleep(1500ms) }
+      },
+      () => false,
+    )
+  }
+
+  expect output == """
+    0: 0 STOP a startup
+    0: 1 CLEAR a
+    1500: 2 STOP a s=timeout
+    1900: 4 CLEAR a
+    1900: END a open\n
+    """
+}

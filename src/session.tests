@@ -31,3 +31,29 @@ test "R9: a signal that has arrived by a round's last answer or deadline discard
 
   expect Stdout.out.utf8() == "0 STOP a startup\n1 CLEAR a\n2 STOP a shutdown\nEND a stopped\n"
 }
+
+data StuckReader {}
+
+StuckReader is Stdout {
+  forward write, flush
+
+  fn write_unbuffered(self, _data: [u8], _more_ms: Int) -> Stdout.write_unbuffered {
+    _ = Timer.sleep(forever)
+    :canceled
+  }
+}
+
+test "P6: a stuck reader gets only half a second, even if the signal came with an answer" {
+  sim.set_max_delay(0ms)
+  parsed = scenario.parse("config {each(1, 9)} 600 150 100 1 0\nzone a s\nsensor s 100:0:0")
+  began = Clock.monotonic()
+  player = SignalingPlayer { since: began }
+  with Playlist = copy parsed.scripts, Anemometers = player, Stdout = StuckReader {} {
+    expect sockets.receive_signals(
+      [:term],
+      signals => run(parsed.site, signals),
+    ) fails OutputLost {}
+  }
+
+  expect Clock.monotonic() - began == 600ms
+}

@@ -36,10 +36,16 @@ def signal_stops_zones(number, inherited):
         assert process.stdout.read() == "2 STOP a shutdown\nEND a stopped\n"
 
 
+def use_one_core():
+    if hasattr(os, "sched_setaffinity"):
+        os.sched_setaffinity(0, {min(os.sched_getaffinity(0))})
+
+
 def signal_during_stall_discards_round(stall):
     """When the program resumes, a signal is waiting, and so is the last answer or the deadline."""
     scenario = ["config 2 1500 150 100 1 0", "zone a s", "sensor s 0:10:0 1000:10:0"]
-    with running(scenario) as process:
+    # On one core, the signal is likeliest to be noticed last.
+    with running(scenario, preexec_fn=use_one_core) as process:
         expect_lines(process, "0 STOP a startup", "1 CLEAR a")
         time.sleep(1.6)
         process.send_signal(signal.SIGSTOP)
