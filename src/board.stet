@@ -1,6 +1,6 @@
 // The state of every zone. Its methods return the lines to print.
 import ./polling { Results }
-import ./rules { SensorResult, State, Streak }
+import ./rules { State, Streak }
 import ./site { Zone }
 
 // Zones, and each zone's sensors, are kept sorted, since that's how they're printed.

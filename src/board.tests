@@ -1,3 +1,5 @@
+import ./rules { SensorResult }
+
 fn round_of(x: SensorResult, y: SensorResult, z: SensorResult) -> Results {
   Map.of_pairs([("x", x), ("y", y), ("z", z)])
 }

@@ -20,6 +20,8 @@ pub fn poll(sensors: [Text], config: Config, deadline: MonotonicTime) -> Results
   }
 
   found = tasks.map(sensors, sensor => poll_sensor(sensor, config, deadline))
+
+  // The results come back in the sensors' order, whichever task ends first.
   prove every index, sensor in sensors {
     any poll_sensor(polled, _, _) returned its_result {
       polled == sensor and its_result == found[index]
@@ -80,6 +82,11 @@ fn read_before(sensor: Str, deadline: MonotonicTime) -> Anemometers.read {
       reply == result and any Clock.monotonic returned now { now < deadline }
     }
   }
+
+  // A reply that came in time is never thrown away.
+  claim last Anemometers.read returned reply
+    and last Clock.monotonic returned now
+    and (now >= deadline or result == reply)
 
   // With no time at all, the call wouldn't be made. A round that starts late, as it does on a
   // stalled machine, still has to call each sensor, or later rounds would get this one's steps.
