@@ -36,16 +36,22 @@ def signal_stops_zones(number, inherited):
         assert process.stdout.read() == "2 STOP a shutdown\nEND a stopped\n"
 
 
-def use_one_core():
-    if hasattr(os, "sched_setaffinity"):
-        os.sched_setaffinity(0, {min(os.sched_getaffinity(0))})
+@contextlib.contextmanager
+def one_core():
+    """Makes this script and the program share a core, on a system that can."""
+    if not hasattr(os, "sched_setaffinity"):
+        yield
+        return
+    cores = os.sched_getaffinity(0)
+    os.sched_setaffinity(0, {min(cores)})
+    yield
+    os.sched_setaffinity(0, cores)
 
 
 def signal_during_stall_discards_round(stall):
     """When the program resumes, a signal is waiting, and so is the last answer or the deadline."""
     scenario = ["config 2 1500 150 100 1 0", "zone a s", "sensor s 0:10:0 1000:10:0"]
-    # On one core, the signal is likeliest to be noticed last.
-    with running(scenario, preexec_fn=use_one_core) as process:
+    with running(scenario) as process:
         expect_lines(process, "0 STOP a startup", "1 CLEAR a")
         time.sleep(1.6)
         process.send_signal(signal.SIGSTOP)
@@ -114,6 +120,9 @@ signal_stops_zones(signal.SIGINT, signal.SIG_DFL)
 signal_stops_zones(signal.SIGINT, signal.SIG_IGN)
 signal_during_stall_discards_round(stall=1)
 signal_during_stall_discards_round(stall=1.5)
+with one_core():  # There the program wakes in another order.
+    signal_during_stall_discards_round(stall=1)
+    signal_during_stall_discards_round(stall=1.5)
 for pair in itertools.product([signal.SIGINT, signal.SIGTERM], repeat=2):
     more_signals_change_nothing(*pair)
 slow_reader_delays_no_round()
