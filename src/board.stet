@@ -78,6 +78,12 @@ pub fn Board.new(zones: [Zone]) -> Board {
 
   claim every zone in result.zones { zone.state is :stopped and zone.streak == 0 }
 
+  claim every index in 1..result.zones.size {
+    result.zones[index - 1].name <= result.zones[index].name
+  }
+
+  claim every zone in result.zones { zone.sensors.is_sorted() }
+
   by_name = zones.sorted_by(zone => zone.name[..])
   Board {
     zones: by_name.map(zone => ZoneStatus { name: zone.name, sensors: zone.sensors.sorted() }),
@@ -152,7 +158,14 @@ pub fn Board.shut_down(edit self, round: Int) -> Text {
   lines
 }
 
+spec fn cause(sensor: Text, results: Results) -> Text? {
+  if results.get(sensor) is some(:unsafe(reason)) { "{sensor}={reason.name}" } else { none }
+}
+
 fn causes(sensors: [Text], results: Results) -> Text {
+  // Each unsafe sensor is named with its own reason, and no other sensor is.
+  claim result == sensors.filter_map(sensor => cause(sensor, results)).join(",")
+
   var listed = List<Text>()
   for sensor in sensors {
     if results[sensor] is :unsafe(reason) { listed.push("{sensor}={reason.name}") }

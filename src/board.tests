@@ -28,3 +28,12 @@ test "only changes are reported, and a stop lists just the unsafe sensors" {
   expect board.judge(5, calm, need: 2) == ""
   expect board.end_lines() == "END a open\nEND b stopped\n"
 }
+
+test "a stop lists every cause, however many there are" {
+  sensors = List.filled_by(300, index => "s{index.zero_pad(3)}")
+  var board = Board.new([Zone { name: "a", sensors: sensors.reversed() }])
+  calm: Results = Map.of(sensors, sensor => (sensor, :calm))
+  storm: Results = Map.of(sensors, sensor => (sensor, :unsafe(:wind)))
+  expect board.judge(1, calm, need: 1) == "1 CLEAR a\n"
+  expect board.judge(2, storm, need: 1) == "2 STOP a {sensors.join("=wind,")}=wind\n"
+}
