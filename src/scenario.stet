@@ -12,12 +12,34 @@ pub data Malformed {}
 
 pub fn parse(contents: [u8]) -> Scenario {
   claim if succeeds {
-    any parse_config(_) returned parsed { parsed == result.site.config }
+    parse_config.calls.size == 1
+      and any parse_config(_) returned parsed { parsed == result.site.config }
+  }
+
+  // There's at least one zone, no two have the same name, and each of their sensors is declared.
+  claim if succeeds {
+    result.site.zones.size > 0
+      and result.site.zones.all_distinct(zone => zone.name)
+      and every zone in result.site.zones {
+        every sensor in zone.sensors { result.scripts.steps.has(sensor) }
+      }
+  }
+
+  // No zone that was read is left out, and none is made up.
+  claim if succeeds {
+    result.site.zones.size == parse_zone.calls.size and every zone in result.site.zones {
+      any parse_zone(_, _) returned parsed { parsed == zone }
+    }
   }
 
   text = contents.utf8() else fail Malformed {}
   var configs = List<Config>(), zones = List<Zone>(), steps = Map<Text, Deque<Step>>()
   for line in text.lines() {
+    invariant configs.size == parse_config.calls.size
+    invariant every config in configs {
+      any parse_config(_) returned parsed { parsed == config }
+    }
+
     fields = line.split(' ').filter(field => not field.is_empty())
     match fields {
       [] => {}
@@ -40,11 +62,26 @@ pub fn parse(contents: [u8]) -> Scenario {
 
 spec fn written(field: Str) -> Int { value_of_digits(field, 10) }
 
+spec fn is_number(field: Str) -> Bool {
+  field.size > 0 and field.bytes.all(byte => byte is '0'..='9') and written(field) <= 1_000_000_000
+}
+
+spec fn is_name(field: Str) -> Bool {
+  every byte in field.bytes { byte is 'a'..='z' | '0'..='9' | '-' }
+}
+
 fn parse_config(fields: [Str]) -> Config {
+  claim succeeds
+    == (fields.size == 6
+      and fields.all(is_number)
+      and written(fields[0]) >= 1
+      and written(fields[1]) >= 100
+      and written(fields[3]) < written(fields[2])
+      and written(fields[4]) >= 1)
+
   // Each limit is the number that's written in its place.
   claim if succeeds {
-    fields.size == 6
-      and result.rounds == written(fields[0])
+    result.rounds == written(fields[0])
       and result.period == written(fields[1]) * 1ms
       and result.stop == written(fields[2])
       and result.calm == written(fields[3])
@@ -58,6 +95,19 @@ fn parse_config(fields: [Str]) -> Config {
 }
 
 fn parse_zone(name: Str, fields: [Str]) -> Zone {
+  claim succeeds
+    == (is_name(name)
+      and fields.size > 0
+      and fields.all(is_name)
+      and fields.all_distinct(field => field))
+
+  // The zone has every sensor that's written.
+  claim if succeeds {
+    result.name == name
+      and result.sensors.size == fields.size
+      and every index, field in fields { result.sensors[index] == field }
+  }
+
   sensors = fields.map(parse_name)
   if sensors.is_empty() or not are_distinct(sensors) { fail Malformed {} }
   Zone { name: parse_name(name), sensors }
@@ -76,11 +126,17 @@ fn parse_step(field: Str) -> Step {
 }
 
 fn parse_name(field: Str) -> Text {
+  claim succeeds == is_name(field)
+  claim if succeeds { result == field }
+
   if not field.bytes.all(byte => name_characters.has(byte)) { fail Malformed {} }
   field
 }
 
 fn parse_number(field: Str) -> Int {
+  claim succeeds == is_number(field)
+  claim if succeeds { result == written(field) }
+
   field.parse_digits_max(10, max_number) else fail Malformed {}
 }
 

@@ -1,3 +1,7 @@
+import random
+import ./cases
+import ./model
+
 const config_line = "config 3 300 150 100 2 5000\n"
 const other_lines = "zone a s\nsensor s\n"
 
@@ -100,4 +104,48 @@ test "a bad step is refused, even on a sensor in no zone" {
 
 test "bytes that aren't text are malformed" {
   expect parse(concat([config_line, other_lines, "sensor ", [255]])) fails Malformed {}
+}
+
+fn step_of(step: model.Step) -> Step {
+  match step {
+    :answer(delay, speed, age) => :answer(delay * 1ms, Reading { speed, age: age * 1ms })
+    :failure(delay) => :failure(delay * 1ms)
+    :silent => :silent
+  }
+}
+
+fn shuffled_lines(edit rng: random.Rng, text: Str) -> Text {
+  var lines = text.lines()
+  rng.shuffle(edit lines)
+  lines.join("\n")
+}
+
+test "a drawn scenario keeps every zone and step, in any order of lines" (seed: u32) {
+  var rng = random.new(seed)
+  case = cases.draw(edit rng)
+  parsed = parse(shuffled_lines(edit rng, case.file()))
+  expect Map.of(parsed.site.zones, zone => (zone.name, zone.sensors)) == case.zones
+  expect parsed.scripts.steps
+    == Map.of_pairs(case.steps.map((sensor, steps) => (sensor, Deque.of(steps.map(step_of)))))
+}
+
+test "one bad line spoils a drawn scenario, wherever it stands" (seed: u32) {
+  var rng = random.new(seed)
+  case = cases.draw(edit rng)
+  sensors = case.steps.keys()
+  sensor = sensors[rng.below(sensors.size)]
+  zone = case.zones.keys()[rng.below(case.zones.size)]
+  bad_lines: List<Text> = [
+    case.file().lines()[0],  // The same config again
+    "zone {zone} {sensor}",
+    "zone new {sensors.join(" ")} {sensor}",
+    "zone new {sensors.join(" ")} ghost",
+    "sensor {sensor}",
+    "sensor new {"silent ".repeat(rng.below(100))}0:0",
+    "{zone}",
+  ]
+
+  for line in bad_lines {
+    expect parse(shuffled_lines(edit rng, case.file() + line)) fails Malformed {}
+  }
 }
