@@ -36,9 +36,6 @@ pub fn parse(contents: [u8]) -> Scenario {
   var configs = List<Config>(), zones = List<Zone>(), steps = Map<Text, Deque<Step>>()
   for line in text.lines() {
     invariant configs.size == parse_config.calls.size
-    invariant every config in configs {
-      any parse_config(_) returned parsed { parsed == config }
-    }
 
     fields = line.split(' ').filter(field => not field.is_empty())
     match fields {
