@@ -5,6 +5,9 @@
   which is the safe side. A failure at that moment isn't retried.
 - Should a signal that comes while FILE is still being loaded print anything? Here it ends the
   program as it would any other, with no output, since no zone has started.
+- Up to what size must the exit come within a second of a signal (P6)? Counts have no limit, but
+  every call has to be cancelled and every zone printed. Here no scenario is refused for its size,
+  so a huge one takes longer. README.md has the measurements.
 
 ## Rules that must always hold
 1. A reading that is old, or faster than CALM, never counts as calm.

@@ -18,19 +18,57 @@ That prints:
 To use real devices, provide the port in src/anemometers.stet in place of src/player.stet.
 
 ## What's proved
+The proofs cover calls that return. They don't rule out a panic or a hang.
+
+**The scenario**
+- A `config` line's fields are accepted exactly when they're six numbers within the limits, and each
+  limit is the number in its place. A `zone` line's are accepted exactly when they're a name and one
+  or more distinct sensor names, and the zone keeps them all.
+- An accepted scenario has one config and at least one zone. Its zones have distinct names, and their
+  sensors are declared.
+- Nothing is polled or written to standard output until the whole file has been accepted.
+- That scenario's zones, STOP, CALM, MAXAGE and NEED are the ones that the rules get.
+
+Splitting the file into lines and fields, and reading the `sensor` lines, are only tested.
+
+**A round**
+- Each zoned sensor is polled once, and no other is. It's called a second time only after a failure,
+  and never a third. Its result is filed under its own name.
 - A reading is calm exactly when it's no older than MAXAGE and no faster than CALM (P1). It's stale,
   wind or breezy exactly as R5 says.
+- A sensor passes as safe only if it really answered, with a fresh reading below STOP, and the clock
+  was then short of the deadline. A call's reply is kept if the clock is short of the deadline as it
+  comes.
+
+When a round starts, what its deadline is, and that calls overlap and are cancelled on time, are only
+tested.
+
+**The zones**
 - Given a round's results, a stopped zone opens exactly when all are calm and its streak reaches NEED
-  (P2), and an open zone stops exactly when one is unsafe (P3). An all-calm round adds 1 to the
-  streak, and any other resets it.
-- Every zone starts stopped, and the shutdown step leaves every zone stopped.
+  (P2), and an open zone stops exactly when one is unsafe (P3).
+- Every zone starts stopped. Over the whole run, a stopped zone opens exactly when its own sensors
+  have all been calm for the last NEED rounds, and an open one stays open exactly when they're all
+  safe. Round K is judged by the Kth poll's results.
+- A round's lines announce every change and nothing else. A stop names each of the zone's unsafe
+  sensors with its reason. Zones and causes are in sorted order.
+- A run that ends before all its rounds are judged leaves no zone open. The shutdown step has a line
+  for each zone that was open.
+
+The wording of the startup and END lines, and that any line reaches standard output, are only tested.
+
+## What's checked at run time
+The program panics if a zone's sensor has no result, if an undeclared sensor is called, or if the
+queue of output refuses a line. Only a bug could cause one of those.
 
 ## What's only tested
-- Reading the scenario, the schedule, retries and deadlines, giving each zone its own sensors'
-  results, and what's printed. Generated scenarios are compared with a model of the spec.
+- The jobs named above, the player, and the messages and exit codes. Drawn scenarios, each with its
+  own limits, zones and sensors, are compared with a model of the spec (src/model.tests), for their
+  output and for when each round is judged.
 - The order of answers doesn't change the output (P4), and a silent sensor holds nothing up (P5).
-- A signal leads to the shutdown step, and to an exit within a second (P6).
+- A signal leads to the shutdown step, and to an exit within a second (P6). Signals are sent in any
+  round of a drawn scenario, during a retry, at a round's last answer or deadline, twice, during a
+  stall, and while the reader of the output is stuck.
 
 The timing depends on the machine keeping up. With 100,000 zones and as many sensors, a one-round run
-took 0.25 s and 180 MB, and a signal ended the program in about 0.1 s. With a million of each, that was
-3 s and 1.7 GB, and a signal during a round took 1.1 to 1.8 s, which is more than P6 allows.
+took 0.4 s and 170 MB, and a signal ended the program in 0.1 to 0.2 s. With a million of each, that
+was 3 s and 1.6 GB, and a signal during a round took 1.3 to 2.2 s, which is more than P6 allows.
