@@ -111,30 +111,48 @@ test "rounds keep to their schedule, and are reported as soon as they have every
   expect times == [0ms, 250ms, 1200ms, 1300ms, 1300ms]
 }
 
-test "P5: every round is judged when the model says, in any order of tasks" (seed: u32) {
-  sim.set_max_delay(0ms)
+// Draws a scenario, and compares its output, and when each round is judged, with the model's.
+fn expect_model_timing(seed: u32) {
   var rng = random.new(seed)
   case = cases.draw(edit rng)
   parsed = scenario.parse(case.file())
   began = Clock.monotonic()
   var times = List<Int>(), output = ""
   with Playlist = copy parsed.scripts, Anemometers = Player {} {
-    simulate(
-      only: [],
-      () => watch(
-        parsed.site,
-        lines => {
-          times.push((Clock.monotonic() - began).ms())
-          output.add(lines)
-        },
-        () => false,
-      ),
+    watch(
+      parsed.site,
+      lines => {
+        times.push((Clock.monotonic() - began).ms())
+        output.add(lines)
+      },
+      () => false,
     )
   }
 
   judged = case.rounds().map(round => round.judged_at)
   expect times == [0] + judged + judged.last_items(1)
   expect output == case.output()
+}
+
+test "P5: every round is judged when the model says, in any order of tasks" (seed: u32) {
+  sim.set_max_delay(0ms)
+  simulate(only: [], () => expect_model_timing(seed))
+}
+
+// Overruns each wait as Linux may for a program that runs under `nice`.
+data LateTimer {}
+
+LateTimer is Timer {
+  forward block_core
+
+  fn sleep(self, time: Duration) -> Timer.sleep {
+    Timer.sleep(time + min(time.ms() / 200, 100) * 1ms)
+  }
+}
+
+test "a timer that overruns long waits changes no line, and delays no round" (seed: u32) {
+  sim.set_max_delay(0ms)
+  with Timer = LateTimer {} { expect_model_timing(seed) }
 }
 
 test "a stall doesn't move the schedule" {
