@@ -10,6 +10,7 @@ import ./player { Player, Playlist }
 import ./polling
 import ./scenario { Scenario }
 import ./session
+import ./timing
 
 // Nothing is polled or printed until the whole file has been accepted, and it's that site that's
 // watched.
@@ -22,6 +23,9 @@ claim before session.run(_, _) { scenario.parse returned _ }
 claim before monitor.watch(watched, _, _) {
   any scenario.parse(_) returned parsed { parsed.site == watched }
 }
+
+// A plain long sleep would make a round or an answer late.
+claim never uses Timer except [timing.sleep_until]
 
 fn main() -> u8 {
   [file] = Env.args() else return io.report(2, "usage")

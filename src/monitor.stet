@@ -2,6 +2,7 @@
 import ./board { Board }
 import ./polling { Results }
 import ./site { Config, Site }
+import ./timing
 
 // Passes each group of output lines to `report`. If it's canceled, it discards the round that's
 // under way and stops every zone. It does the same if `should_stop` says so, which it asks just
@@ -50,6 +51,6 @@ pub fn watch(watched: Site, report: fn(Text), should_stop: fn() -> Bool) {
 
 // Waits for the round's start and polls the sensors. Returns none if it's canceled meanwhile.
 fn run_round(sensors: [Text], config: Config, start: MonotonicTime) -> Results? {
-  if Timer.sleep(max(start - Clock.monotonic(), 0s)) is not :woke { return none }
+  if timing.sleep_until(start) is not :woke { return none }
   polling.poll(sensors, config, deadline: start + config.period)
 }

@@ -1,5 +1,6 @@
 // Stands in for real anemometers, by playing each sensor's steps.
 import ./anemometers { Anemometers, Reading }
+import ./timing
 
 pub type Step = answer(delay: Duration, Reading) | failure(delay: Duration) | silent
 
@@ -27,7 +28,7 @@ pub Player is Anemometers {
 }
 
 fn reply_after(delay: Duration, reply: Anemometers.read) -> Anemometers.read {
-  match Timer.sleep(delay) {
+  match timing.sleep_until(Clock.monotonic() + delay) {
     :woke => reply
     :timed_out | :canceled => :canceled
     :malformed => :malformed

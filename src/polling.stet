@@ -3,6 +3,7 @@ import tasks
 import ./anemometers { Anemometers }
 import ./rules { SensorResult }
 import ./site { Config }
+import ./timing
 
 // Each sensor's result, by its name.
 pub type Results = Map<Text, SensorResult>
@@ -19,7 +20,10 @@ pub fn poll(sensors: [Text], config: Config, deadline: MonotonicTime) -> Results
     }
   }
 
-  found = tasks.map(sensors, sensor => poll_sensor(sensor, config, deadline))
+  found = tasks.cancel_when(
+    () => tasks.map(sensors, sensor => poll_sensor(sensor, config, deadline)),
+    () => wake_at(deadline),
+  )
 
   // The results come back in the sensors' order, whichever task ends first.
   prove every index, sensor in sensors {
@@ -33,6 +37,13 @@ pub fn poll(sensors: [Text], config: Config, deadline: MonotonicTime) -> Results
   var results = Results()
   for index, sensor in sensors { results[sensor] = found[index] }
   results
+}
+
+// A call's time limit is one long wait, which would overrun. It's noticed on time if any task wakes
+// then. This ends only when it's canceled, so it never cancels a call itself.
+fn wake_at(deadline: MonotonicTime) {
+  _ = timing.sleep_until(deadline)
+  _ = tasks.sleep(forever)
 }
 
 fn poll_sensor(sensor: Str, config: Config, deadline: MonotonicTime) -> SensorResult {
@@ -61,7 +72,7 @@ fn poll_sensor(sensor: Str, config: Config, deadline: MonotonicTime) -> SensorRe
       and reading.age <= config.max_age
       and reading.speed < config.stop
       and (result is :breezy or reading.speed <= config.calm)
-      and last Clock.monotonic returned now
+      and last read_clock returned now
       and now < deadline
   }
 
@@ -79,20 +90,27 @@ fn read_before(sensor: Str, deadline: MonotonicTime) -> Anemometers.read {
   // R4: a reply counts only if the clock, read after it came, is short of the deadline.
   claim if result is not :timed_out {
     after Anemometers.read(_) returned reply {
-      reply == result and any Clock.monotonic returned now { now < deadline }
+      reply == result and any read_clock returned now { now < deadline }
     }
   }
 
   // A reply that came in time is never thrown away.
   claim last Anemometers.read returned reply
-    and last Clock.monotonic returned now
+    and last read_clock returned now
     and (now >= deadline or result == reply)
 
   // With no time at all, the call wouldn't be made. A round that starts late, as it does on a
   // stalled machine, still has to call each sensor, or later rounds would get this one's steps.
-  time_left = max(deadline - Clock.monotonic(), 1us)
+  time_left = max(deadline - read_clock(), 1us)
   reply = tasks.limit_waits(time_left, () => Anemometers.read(sensor))
 
   // When a reply and the deadline are both due, the clock decides, and not the order of the timers.
-  if Clock.monotonic() < deadline { reply } else { :timed_out }
+  if read_clock() < deadline { reply } else { :timed_out }
+}
+
+// The claims above are about these readings alone, since a sensor may read the clock too.
+fn read_clock() -> MonotonicTime {
+  claim last Clock.monotonic returned now and result == now
+
+  Clock.monotonic()
 }

@@ -55,3 +55,10 @@ test "a round that starts past its deadline spends a step, and doesn't count the
   expect rounds[0].results == [:unsafe(:timeout)]
   expect rounds[1].results == [:unsafe(:wind)]
 }
+
+// Simulated time limits never overrun, so only slow/punctual.py can show the harm of this.
+test "a round wakes shortly before its deadline, even if every sensor is silent" {
+  _ = play(["silent"], [1m])
+  finished = Timer.sleep.calls.filter(call => call.result == :woke)
+  expect 59_950 <= finished.sum(call => call.args.time.ms()) <= 60_000
+}

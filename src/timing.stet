@@ -1,0 +1,15 @@
+// Waits that end on time. Linux lets a wait overrun by a thousandth of its length, or five times
+// that under `nice`, which is enough to push a timely answer past its deadline.
+
+// A wait this short overruns by well under a millisecond.
+const short_wait = 50ms
+
+// Waits for most of the time that's left, again and again, so that only a short wait ends last.
+pub fn sleep_until(end: MonotonicTime) -> Timer.sleep {
+  loop {
+    left = max(end - Clock.monotonic(), 0s)
+    if left <= short_wait { return Timer.sleep(left) }
+    outcome = Timer.sleep(left - left / 10)
+    if outcome is not :woke { return outcome }
+  }
+}
