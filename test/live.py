@@ -8,11 +8,15 @@ import subprocess
 import time
 
 
-@contextlib.contextmanager
-def running(lines, stderr=subprocess.PIPE, **options):
+def running(lines, **options):
     with open("s.txt", "w") as file:
         file.write("\n".join(lines))
-    command = [os.environ["PROGRAM"], "s.txt"]
+    return running_on("s.txt", **options)
+
+
+@contextlib.contextmanager
+def running_on(path, stderr=subprocess.PIPE, **options):
+    command = [os.environ["PROGRAM"], path]
     pipe = subprocess.PIPE
     with subprocess.Popen(command, stdout=pipe, stderr=stderr, text=True, **options) as process:
         try:
@@ -34,6 +38,15 @@ def signal_stops_zones(number, inherited):
         process.send_signal(number)
         assert process.wait(1) == 0
         assert process.stdout.read() == "2 STOP a shutdown\nEND a stopped\n"
+
+
+def signal_during_load_ends_program(number, inherited):
+    """FILE is a named pipe, so the load lasts for as long as this holds it open."""
+    with running_on("pipe", preexec_fn=lambda: signal.signal(number, inherited)) as process:
+        with open("pipe", "w"):
+            process.send_signal(number)
+            assert process.wait(1) == -number
+        assert process.stdout.read() == process.stderr.read() == ""
 
 
 @contextlib.contextmanager
@@ -118,6 +131,8 @@ def stuck_reader_of_both_streams_delays_no_exit():
 signal_stops_zones(signal.SIGTERM, signal.SIG_DFL)
 signal_stops_zones(signal.SIGINT, signal.SIG_DFL)
 signal_stops_zones(signal.SIGINT, signal.SIG_IGN)
+os.mkfifo("pipe")
+signal_during_load_ends_program(signal.SIGINT, signal.SIG_IGN)
 signal_during_stall_discards_round(stall=1)
 signal_during_stall_discards_round(stall=1.5)
 with one_core():  # There the program wakes in another order.
