@@ -8,10 +8,10 @@ import subprocess
 import time
 
 
-def running(lines, **options):
+def running(lines, stderr=subprocess.PIPE, **options):
     with open("s.txt", "w") as file:
         file.write("\n".join(lines))
-    return running_on("s.txt", **options)
+    return running_on("s.txt", stderr, **options)
 
 
 @contextlib.contextmanager
@@ -47,6 +47,18 @@ def signal_during_load_ends_program(number, inherited):
             process.send_signal(number)
             assert process.wait(1) == -number
         assert process.stdout.read() == process.stderr.read() == ""
+
+
+def signal_is_never_lost(number, inherited, delay):
+    """The signal comes this long after FILE's last byte: while it's parsed, or in the rounds."""
+    steps = "0:10:0 " * 300_000
+    with running_on("pipe", preexec_fn=lambda: signal.signal(number, inherited)) as process:
+        with open("pipe", "w") as file:
+            file.write(f"config 300000 100 150 100 1 0\nzone a s\nsensor s {steps}")
+        time.sleep(delay)
+        process.send_signal(number)
+        ending = (process.wait(1), process.stdout.read().splitlines()[-1:])
+        assert ending in [(-number, []), (0, ["END a stopped"])], ending
 
 
 @contextlib.contextmanager
@@ -128,11 +140,12 @@ def stuck_reader_of_both_streams_delays_no_exit():
         assert process.wait(1) == 1
 
 
-signal_stops_zones(signal.SIGTERM, signal.SIG_DFL)
-signal_stops_zones(signal.SIGINT, signal.SIG_DFL)
-signal_stops_zones(signal.SIGINT, signal.SIG_IGN)
 os.mkfifo("pipe")
-signal_during_load_ends_program(signal.SIGINT, signal.SIG_IGN)
+for setup in itertools.product([signal.SIGINT, signal.SIGTERM], [signal.SIG_DFL, signal.SIG_IGN]):
+    signal_stops_zones(*setup)
+    for delay in [0, 0.01, 0.03, 0.06, 0.1, 0.2]:
+        signal_is_never_lost(*setup, delay)
+    signal_during_load_ends_program(*setup)
 signal_during_stall_discards_round(stall=1)
 signal_during_stall_discards_round(stall=1.5)
 with one_core():  # There the program wakes in another order.
