@@ -1,8 +1,9 @@
 // windwatch FILE
 //
 // Rehearses the wind alarms of the scenario in FILE.
+import cores
 import io
-import sockets
+import sockets { SignalQueue, Signals }
 import tasks
 import ./anemometers { Anemometers }
 import ./monitor
@@ -27,14 +28,25 @@ claim before monitor.watch(watched, _, _) {
 // A plain long sleep would make a round or an answer late.
 claim never uses Timer except [timing.sleep_until]
 
+table Refusal | exit_code: u8 | message: LogLine {
+  unreadable  | 3             | "cannot read"
+  malformed   | 4             | "malformed"
+}
+
 fn main() -> u8 {
   [file] = Env.args() else return io.report(2, "usage")
-  contents = io.read("{file}") catch _ { return io.report(3, "cannot read") }
-  Scenario { site, scripts } = scenario.parse(contents) catch _ { return io.report(4, "malformed") }
 
-  with Playlist = take scripts, Anemometers = Player {} {
-    // Unlike until_signal, this gets SIGINT even in a script's background job.
-    sockets.receive_signals([:int, :term], signals => {
+  // A script's background job starts with SIGINT ignored, and loses any that comes before this
+  // line. until_signal would leave it ignored.
+  sockets.receive_signals([:int, :term], signals => {
+    Scenario { site, scripts } = tasks.cancel_when(
+      () => load("{file}"),
+      () => die_at_signal(signals),
+    ) catch refusal {
+      return io.report(refusal.exit_code, refusal.message)
+    }
+
+    with Playlist = take scripts, Anemometers = Player {} {
       session.run(site, signals) catch _ {
         report_lost_output()
         tasks.quit(1)
@@ -42,8 +54,22 @@ fn main() -> u8 {
 
       // On the way back out of main, a further signal would kill the program.
       tasks.quit(0)
-    })
-  }
+    }
+  })
+}
+
+// Other threads do the work, so that a slow or huge file can't keep a signal waiting.
+fn load(file: Path) -> Scenario {
+  contents = cores.without_blocking(() => io.read(file)) catch _ { fail Refusal.unreadable }
+  parsed = cores.compute(() => scenario.parse(contents)) catch _ { fail Refusal.malformed }
+  parsed else panic("nothing cancels the load")
+}
+
+// No zone has started yet, so a signal ends the program as it would any other.
+fn die_at_signal(signals: SignalQueue) {
+  signal = signals.next() else return
+  Signals.exit_with_signal(signal)
+  tasks.quit(signal.exit_code())
 }
 
 // After `2>&1`, standard error has the same stuck reader, and io.report would wait seconds for it.
