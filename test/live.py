@@ -3,6 +3,7 @@
 import contextlib
 import itertools
 import os
+import select
 import signal
 import subprocess
 import time
@@ -131,6 +132,19 @@ def stuck_reader_delays_no_exit(rounds):
         assert process.stderr.read() == "cannot write\n"
 
 
+def stuck_reader_gets_only_whole_lines():
+    """A 64 KB pipe fills up when a longer line has got to `1 CLEAR z2`, and z2 is in a gale."""
+    scenario = ["config 9 60000 150 100 1 0", "sensor s 0:10:0", "sensor gale 0:200:0"]
+    zones = ["zone z2 gale", "zone loading-ramps s"] + [f"zone z{n} s" for n in range(1000, 3300)]
+    with running(scenario + zones) as process:
+        select.select([process.stdout], [], [])
+        time.sleep(0.5)
+        process.terminate()
+        assert process.wait(1) == 1
+        last_line = process.stdout.readlines()[-1]
+        assert last_line.endswith("\n"), last_line
+
+
 def stuck_reader_of_both_streams_delays_no_exit():
     scenario = ["config 9 60000 150 100 1 0", "sensor s 0:10:0"]
     with running(scenario + [f"zone {zone} s" for zone in MANY_ZONES], subprocess.STDOUT) as process:
@@ -156,4 +170,5 @@ for pair in itertools.product([signal.SIGINT, signal.SIGTERM], repeat=2):
 slow_reader_delays_no_round()
 stuck_reader_delays_no_exit(rounds=1)
 stuck_reader_delays_no_exit(rounds=9)
+stuck_reader_gets_only_whole_lines()
 stuck_reader_of_both_streams_delays_no_exit()
