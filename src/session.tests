@@ -1,7 +1,9 @@
+import random
 import sim
 import sockets { FakeSignals, Signals }
 import system { FakeStdout }
 import ./anemometers { Anemometers }
+import ./model { Case, Limits }
 import ./player { Player, Playlist }
 import ./scenario
 
@@ -56,4 +58,50 @@ test "P6: a stuck reader gets only half a second, even if the signal came with a
   }
 
   expect Clock.monotonic() - began == 600ms
+}
+
+// A pipe that nobody reads. As on Linux, a write of up to 4,096 bytes goes in whole or not at all.
+shared type UnreadPipe { capacity: Int, held: List<u8> = [] }
+
+UnreadPipe is Stdout {
+  forward write, flush
+
+  fn write_unbuffered(edit self, data: [u8], _more_ms: Int) -> Stdout.write_unbuffered {
+    room = @capacity - @held.size
+    if data.size <= room {
+      @held.extend(data)
+      return :done
+    }
+
+    if data.size <= 4096 or room == 0 { return :timed_out }
+    @held.extend(data[..room])
+    :torn(room)
+  }
+}
+
+test "however little the reader takes, it gets whole lines, in order" (seed: u32) {
+  sim.set_max_delay(0ms)
+  var rng = random.new(seed)
+  names = List.filled_by(1 + rng.below(200), index => "z{index}{"-".repeat(rng.below(80))}")
+  case = Case {
+    limits: Limits { rounds: 9, period: 600, stop: 150, calm: 100, need: 1, max_age: 0 },
+    zones: Map.of(names, name => (name, ["s"])),
+    steps: Map.of_pairs([("s", [:answer(0, 0, 0)])]),
+  }
+
+  whole = case.output_after(1)
+  capacity = rng.below(whole.size + whole.size / 4)
+  parsed = scenario.parse(case.file())
+  Signals.after(100ms, :term)
+  with Playlist = copy parsed.scripts, Anemometers = Player {}, Stdout = UnreadPipe { capacity } {
+    var is_lost = false
+    sockets.receive_signals([:term], signals => run(parsed.site, signals)) catch _ {
+      is_lost = true
+    }
+
+    held = Stdout.held.utf8_lossy()
+    expect held.is_empty() or held.ends_with("\n")
+    expect whole.starts_with(held) and held.size >= min(whole.size, capacity - 4096)
+    expect is_lost == (capacity < whole.size)
+  }
 }
