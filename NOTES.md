@@ -4,10 +4,14 @@
 - Does an answer that comes exactly at the deadline count? Here it doesn't: the result is `timeout`,
   which is the safe side. A failure at that moment isn't retried.
 - Should a signal that comes while FILE is still being loaded print anything? Here it ends the
-  program as it would any other, with no output, since no zone has started.
+  program as it would any other, with no output, since no zone has started. The alternative is to
+  finish loading and print the startup and END lines, which could take more than P6's second.
 - Up to what size must the exit come within a second of a signal (P6)? Counts have no limit, but
   every call has to be cancelled and every zone printed. Here no scenario is refused for its size,
   so a huge one takes longer. README.md has the measurements.
+- What should happen if there are more sensors than the machine can call within PERIOD? Here the late
+  calls get `timeout`, so their zones stop, and nothing says that the machine was the cause. The
+  alternatives are a limit on the count, or a warning.
 
 ## Rules that must always hold
 1. A reading that is old, or faster than CALM, never counts as calm.
@@ -25,7 +29,7 @@
 - Lines may end in CR LF, the file may begin with a byte order mark, and numbers may have leading zeros.
 - The one argument is always FILE, even if it looks like an option.
 - A shutdown by signal exits with 0, and further signals change nothing.
-- SIGINT works even if it was ignored when the program started.
+- SIGINT and SIGTERM work even if they were ignored when the program started.
 - A signal that has arrived by the time a round would be judged discards that round, even if every
   sensor has answered.
 - A signal after the last round has been judged changes no END line.
@@ -33,5 +37,7 @@
 - If output can't be written, or is still waiting for its reader half a second after a signal was
   handled, the program prints `cannot write` on standard error and exits with 1. That line is
   dropped if standard error has no room for it.
+- Output that's cut off in a pipe ends with a whole line, unless that line is longer than 4,096 bytes.
+  A terminal, a socket or a full disk may be left with part of a line.
 - If the machine stalls, the schedule doesn't move. A round whose deadline has already passed still
   calls each sensor once, and every result is `timeout`.

@@ -29,7 +29,8 @@ The proofs cover calls that return. They don't rule out a panic or a hang.
 - Nothing is polled or written to standard output until the whole file has been accepted.
 - That scenario's zones, STOP, CALM, MAXAGE and NEED are the ones that the rules get.
 
-Splitting the file into lines and fields, and reading the `sensor` lines, are only tested.
+Reading the file, splitting it into lines and fields, reading the `sensor` lines, and that a valid
+file is accepted, are only tested.
 
 **A round**
 - Each zoned sensor is polled once, and no other is. It's called a second time only after a failure,
@@ -46,19 +47,21 @@ tested.
 **The zones**
 - Given a round's results, a stopped zone opens exactly when all are calm and its streak reaches NEED
   (P2), and an open zone stops exactly when one is unsafe (P3).
-- Every zone starts stopped. Over the whole run, a stopped zone opens exactly when its own sensors
-  have all been calm for the last NEED rounds, and an open one stays open exactly when they're all
-  safe. Round K is judged by the Kth poll's results.
+- Every zone starts stopped. In each round that's judged, a stopped zone opens exactly when its own
+  sensors have all been calm for the last NEED rounds, and an open one stays open exactly when
+  they're all safe. Round K is judged by the Kth poll's results.
 - A round's lines announce every change and nothing else. A stop names each of the zone's unsafe
   sensors with its reason. Zones and causes are in sorted order.
 - A run that ends before all its rounds are judged leaves no zone open. The shutdown step has a line
   for each zone that was open.
 
-The wording of the startup and END lines, and that any line reaches standard output, are only tested.
+These are only tested: that nothing but a signal leads to the shutdown step, the round number in its
+lines, that the startup and END lines give each zone's true state, and that any line reaches standard
+output.
 
 ## What's checked at run time
-The program panics if a zone's sensor has no result, if an undeclared sensor is called, or if the
-queue of output refuses a line. Only a bug could cause one of those.
+The program panics if a zone's sensor has no result, if an undeclared sensor is called, if the load
+is canceled, or if a line of output has no LF or can't be queued. Only a bug could cause one of those.
 
 ## What's only tested
 - The jobs named above, the player, and the messages and exit codes. Drawn scenarios, each with its
@@ -67,8 +70,16 @@ queue of output refuses a line. Only a bug could cause one of those.
 - The order of answers doesn't change the output (P4), and a silent sensor holds nothing up (P5).
 - A signal leads to the shutdown step, and to an exit within a second (P6). Signals are sent in any
   round of a drawn scenario, during a retry, at a round's last answer or deadline, twice, during a
-  stall, and while the reader of the output is stuck.
+  stall, and while the reader of the output is stuck. One that comes while FILE is being loaded ends
+  the program too.
+- Output that's cut off in a pipe ends with a whole line.
+- Rounds, answers and deadlines keep their times however long PERIOD is. `slow/punctual.py` measures
+  that in real time. It takes a minute, so run it by hand, with the built program's path in PROGRAM.
 
-The timing depends on the machine keeping up. With 100,000 zones and as many sensors, a one-round run
-took 0.4 s and 170 MB, and a signal ended the program in 0.1 to 0.2 s. With a million of each, that
-was 3 s and 1.6 GB, and a signal during a round took 1.3 to 2.2 s, which is more than P6 allows.
+The timing depends on the machine keeping up:
+- With a PERIOD of 100, 10,000 sensors kept their times. With 30,000, a sensor that should have
+  answered in 50 ms sometimes got `timeout`, even if all the others were silent, which P5 rules out.
+- With 100,000 zones and as many sensors, a one-round run took 0.4 s and 170 MB, and a signal ended
+  the program in about 0.2 s. With 300,000, it ended within 0.5 s.
+- With a million of each, a run took 3 s and 1.6 GB, and a signal during a round took 1.3 to 2.6 s,
+  which is more than P6 allows.
