@@ -17,7 +17,8 @@ import ./timing
 // watched.
 claim never uses Console except [session.run]
 claim never uses Stdout except [session.run]
-claim never uses Player.read except [polling.poll]
+claim never uses Player.read except [polling.poll_sensor]
+claim never uses polling.poll_sensor except [polling.poll]
 claim never uses polling.poll except [monitor.watch]
 claim before session.run(_, _) { scenario.parse returned _ }
 
