@@ -5,3 +5,5 @@ limits src/main.stet
   may read args
   only src/main may use files
   only src/player may use src/player.Playlist.spend_step
+  // A long one overruns, so anything that's on the schedule waits by timing.sleep_until.
+  only src/session may use tasks.sleep

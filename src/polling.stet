@@ -43,7 +43,7 @@ pub fn poll(sensors: [Text], config: Config, deadline: MonotonicTime) -> Results
 // then. This ends only when it's canceled, so it never cancels a call itself.
 fn wake_at(deadline: MonotonicTime) {
   _ = timing.sleep_until(deadline)
-  _ = tasks.sleep(forever)
+  _ = timing.sleep_until(deadline + forever)
 }
 
 fn poll_sensor(sensor: Str, config: Config, deadline: MonotonicTime) -> SensorResult {
