@@ -12,6 +12,14 @@
 - What should happen if there are more sensors than the machine can call within PERIOD? Here the late
   calls get `timeout`, so their zones stop, and nothing says that the machine was the cause. The
   alternatives are a limit on the count, or a warning.
+- Should a signal stop the zones if the last round has been judged, and the program is only waiting
+  for a slow reader? Here it changes no END line, since the run is over (R6), so a zone can end
+  `open`. The alternative is to stop them all, as P6 says, which may contradict END lines already sent.
+- After a signal, which matters more to a reader that's behind: the exit within a second, or the
+  shutdown lines? Here it's the exit, with code 1, so the last that the reader hears of a zone may be
+  CLEAR. The alternative is to wait for the reader.
+- Should SIGHUP, as when the terminal closes, stop the zones too? Here it kills the program with no
+  shutdown or END lines, since R9 names only SIGINT and SIGTERM.
 
 ## Rules that must always hold
 1. A reading that is old, or faster than CALM, never counts as calm.
@@ -32,7 +40,6 @@
 - SIGINT and SIGTERM work even if they were ignored when the program started.
 - A signal that has arrived by the time a round would be judged discards that round, even if every
   sensor has answered.
-- A signal after the last round has been judged changes no END line.
 - Polling never waits for the reader of standard output. Lines are kept in order until it takes them.
 - If output can't be written, or is still waiting for its reader half a second after a signal was
   handled, the program prints `cannot write` on standard error and exits with 1. That line is

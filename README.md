@@ -38,11 +38,11 @@ file is accepted, are only tested.
 - A reading is calm exactly when it's no older than MAXAGE and no faster than CALM (P1). It's stale,
   wind or breezy exactly as R5 says.
 - A sensor passes as safe only if it really answered, with a fresh reading below STOP, and the clock
-  was then short of the deadline. A call's reply is kept if the clock is short of the deadline as it
-  comes.
+  was then short of the deadline. A call's reply is kept if the clock is short of the deadline when
+  the program looks at it.
 
-When a round starts, what its deadline is, and that calls overlap and are cancelled on time, are only
-tested.
+When a round starts, what its deadline is, that calls overlap and are cancelled on time, and that a
+reply is looked at as soon as it comes, are only tested.
 
 **The zones**
 - Given a round's results, a stopped zone opens exactly when all are calm and its streak reaches NEED
