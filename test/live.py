@@ -1,11 +1,13 @@
 #!/usr/bin/env python3
 """Tests the built program, $PROGRAM, with real signals, pipes and time."""
 import contextlib
+import fcntl
 import itertools
 import os
 import select
 import signal
 import subprocess
+import termios
 import time
 
 
@@ -16,10 +18,9 @@ def running(lines, stderr=subprocess.PIPE, **options):
 
 
 @contextlib.contextmanager
-def running_on(path, stderr=subprocess.PIPE, **options):
+def running_on(path, stderr=subprocess.PIPE, stdout=subprocess.PIPE, **options):
     command = [os.environ["PROGRAM"], path]
-    pipe = subprocess.PIPE
-    with subprocess.Popen(command, stdout=pipe, stderr=stderr, text=True, **options) as process:
+    with subprocess.Popen(command, stdout=stdout, stderr=stderr, text=True, **options) as process:
         try:
             yield process
         finally:
@@ -154,6 +155,31 @@ def stuck_reader_of_both_streams_delays_no_exit():
         assert process.wait(1) == 1
 
 
+@contextlib.contextmanager
+def terminal():
+    """Gives a window, which hangs up when it's closed, and the options to run the program in it."""
+    outer, inner = os.openpty()
+    with open(outer) as window, open(inner, "w") as device:
+        yield window, {
+            "stdin": device,
+            "start_new_session": True,
+            "preexec_fn": lambda: fcntl.ioctl(0, termios.TIOCSCTTY, 0),
+        }
+
+
+def closed_terminal_leaves_log(ending):
+    scenario = ["config 3 2000 150 100 1 5000", "zone a s", "sensor s 0:10:0 0:10:0 0:10:0"]
+    with open("log", "w+") as log, terminal() as (window, options):
+        with running(scenario, stdout=log, **options) as process:
+            time.sleep(1)
+            window.close()
+            code = process.wait(1)
+        log.seek(0)
+        result = (code, log.read())
+        assert result == (0, "0 STOP a startup\n1 CLEAR a\n" + ending), result
+
+
+signal.signal(signal.SIGHUP, signal.SIG_DFL)  # This script may itself be running under nohup.
 os.mkfifo("pipe")
 for setup in itertools.product([signal.SIGINT, signal.SIGTERM], [signal.SIG_DFL, signal.SIG_IGN]):
     signal_stops_zones(*setup)
@@ -172,3 +198,4 @@ stuck_reader_delays_no_exit(rounds=1)
 stuck_reader_delays_no_exit(rounds=9)
 stuck_reader_gets_only_whole_lines()
 stuck_reader_of_both_streams_delays_no_exit()
+closed_terminal_leaves_log("2 STOP a shutdown\nEND a stopped\n")
