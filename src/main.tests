@@ -172,9 +172,12 @@ table Phase       | at: Duration | before: Str | after: Str {
   already_stopped | 25s          | "1 CLEAR a\n1 CLEAR c\n2 STOP a x=wind\n2 STOP c x=wind\n" | ""
 }
 
+// R9's signals.
+const stop_signals: List<unix.SignalKind> = [:int, :term, :hup]
+
 test "P6: a signal stops every zone, and ends the program within a second" with scenarios {
   phase = each(Phase.all)
-  signal = each(unix.SignalKind.int, :term)
+  signal = each(stop_signals)
   with_scenario(long_scenario, () => {
     sim.set_max_delay(0ms)
     process = start_command("s.txt")
@@ -206,14 +209,14 @@ fn output_with_signals(contents: Str, after: Duration, signals: [unix.SignalKind
   output
 }
 
-const signal_runs: List<List<unix.SignalKind>> = [
-  [:int],
-  [:term],
-  [:int, :int],
-  [:term, :term],
-  [:int, :term],
-  [:term, :int],
-]
+// Each signal alone, and followed by each signal.
+const signal_runs: List<List<unix.SignalKind>> = stop_signals.flat_map(runs_starting_with)
+
+fn runs_starting_with(first: unix.SignalKind) -> List<List<unix.SignalKind>> {
+  var runs: List<List<unix.SignalKind>> = [[first]]
+  for second in stop_signals { runs.push([first, second]) }
+  runs
+}
 
 // Round 1 clears the zone. In round 2, from 10 s to 20 s, the sensor fails at 12 s and is retried.
 fn scenario_with_retry(rounds: Int, retry: Str) -> Text {
@@ -239,7 +242,7 @@ test "P6: a round that ends just as a signal is sent is judged or discarded whol
   contents = scenario_with_retry(9, "{retry} silent")
   judged = "0 STOP a startup\n1 CLEAR a\n{stop_line}\nEND a stopped\n"
   offset = each(-1ms, 0ms, 1ms)
-  output = output_with_signals(contents, end + offset, [each(unix.SignalKind.int, :term)])
+  output = output_with_signals(contents, end + offset, [each(stop_signals)])
   expect (offset <= 0ms and output == round_2_discarded) or (offset >= 0ms and output == judged)
 }
 

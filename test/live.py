@@ -10,6 +10,8 @@ import subprocess
 import termios
 import time
 
+STOP_SIGNALS = [signal.SIGINT, signal.SIGTERM, signal.SIGHUP]
+
 
 def running(lines, stderr=subprocess.PIPE, **options):
     with open("s.txt", "w") as file:
@@ -75,7 +77,7 @@ def one_core():
     os.sched_setaffinity(0, cores)
 
 
-def signal_during_stall_discards_round(stall):
+def signal_during_stall_discards_round(number, stall):
     """When the program resumes, a signal is waiting, and so is the last answer or the deadline."""
     scenario = ["config 2 1500 150 100 1 0", "zone a s", "sensor s 0:10:0 1000:10:0"]
     with running(scenario) as process:
@@ -83,7 +85,7 @@ def signal_during_stall_discards_round(stall):
         time.sleep(1.6)
         process.send_signal(signal.SIGSTOP)
         os.waitpid(process.pid, os.WUNTRACED)
-        process.terminate()
+        process.send_signal(number)
         time.sleep(stall)
         process.send_signal(signal.SIGCONT)
         assert process.wait(1) == 0
@@ -123,35 +125,46 @@ def slow_reader_delays_no_round():
         assert time.monotonic() - resumed < 1, "polling waited for the reader"
 
 
-def stuck_reader_delays_no_exit(rounds):
+def signal_after_last_round_changes_no_line(number):
+    """The run is over, and the program is only waiting for its reader."""
+    scenario = ["config 1 60000 150 100 1 0", "sensor s 0:10:0"]
+    with running(scenario + [f"zone {zone} s" for zone in MANY_ZONES]) as process:
+        expect_lines(process, *map("0 STOP {} startup".format, MANY_ZONES))
+        expect_lines(process, *map("1 CLEAR {}".format, MANY_ZONES))
+        process.send_signal(number)
+        assert process.stdout.read() == "".join(map("END {} open\n".format, MANY_ZONES))
+        assert process.wait(1) == 0
+
+
+def stuck_reader_delays_no_exit(number, rounds):
     scenario = [f"config {rounds} 60000 150 100 1 0", "sensor s 0:10:0"]
     with running(scenario + [f"zone {zone} s" for zone in MANY_ZONES]) as process:
         expect_lines(process, "0 STOP z00000 startup")
         time.sleep(0.2)
-        process.terminate()
+        process.send_signal(number)
         assert process.wait(1) == 1
         assert process.stderr.read() == "cannot write\n"
 
 
-def stuck_reader_gets_only_whole_lines():
+def stuck_reader_gets_only_whole_lines(number):
     """A 64 KB pipe fills up when a longer line has got to `1 CLEAR z2`, and z2 is in a gale."""
     scenario = ["config 9 60000 150 100 1 0", "sensor s 0:10:0", "sensor gale 0:200:0"]
     zones = ["zone z2 gale", "zone loading-ramps s"] + [f"zone z{n} s" for n in range(1000, 3300)]
     with running(scenario + zones) as process:
         select.select([process.stdout], [], [])
         time.sleep(0.5)
-        process.terminate()
+        process.send_signal(number)
         assert process.wait(1) == 1
         last_line = process.stdout.readlines()[-1]
         assert last_line.endswith("\n"), last_line
 
 
-def stuck_reader_of_both_streams_delays_no_exit():
+def stuck_reader_of_both_streams_delays_no_exit(number):
     scenario = ["config 9 60000 150 100 1 0", "sensor s 0:10:0"]
     with running(scenario + [f"zone {zone} s" for zone in MANY_ZONES], subprocess.STDOUT) as process:
         expect_lines(process, "0 STOP z00000 startup")
         time.sleep(0.2)
-        process.terminate()
+        process.send_signal(number)
         assert process.wait(1) == 1
 
 
@@ -179,23 +192,42 @@ def closed_terminal_leaves_log(ending):
         assert result == (0, "0 STOP a startup\n1 CLEAR a\n" + ending), result
 
 
+def closed_terminal_loses_output(zones, stderr):
+    """The output goes to the terminal. With many zones, a write is waiting when it closes."""
+    scenario = ["config 9 60000 150 100 1 0", "sensor s 0:10:0"]
+    scenario += [f"zone {zone} s" for zone in zones]
+    with terminal() as (window, options):
+        with running(scenario, stderr, stdout=options["stdin"], **options) as process:
+            assert window.readline() == f"0 STOP {zones[0]} startup\n"
+            time.sleep(0.2)
+            window.close()
+            assert process.wait(1) == 1
+            if stderr == subprocess.PIPE:
+                assert process.stderr.read() == "cannot write\n"
+
+
 signal.signal(signal.SIGHUP, signal.SIG_DFL)  # This script may itself be running under nohup.
 os.mkfifo("pipe")
-for setup in itertools.product([signal.SIGINT, signal.SIGTERM], [signal.SIG_DFL, signal.SIG_IGN]):
+for setup in itertools.product(STOP_SIGNALS, [signal.SIG_DFL, signal.SIG_IGN]):
+    if setup == (signal.SIGHUP, signal.SIG_IGN):
+        continue  # That's nohup, R9's one exception.
     signal_stops_zones(*setup)
     for delay in [0, 0.01, 0.03, 0.06, 0.1, 0.2]:
         signal_is_never_lost(*setup, delay)
     signal_during_load_ends_program(*setup)
-signal_during_stall_discards_round(stall=1)
-signal_during_stall_discards_round(stall=1.5)
-with one_core():  # There the program wakes in another order.
-    signal_during_stall_discards_round(stall=1)
-    signal_during_stall_discards_round(stall=1.5)
-for pair in itertools.product([signal.SIGINT, signal.SIGTERM], repeat=2):
+for number, stall in itertools.product([signal.SIGTERM, signal.SIGHUP], [1, 1.5]):
+    signal_during_stall_discards_round(number, stall)
+    with one_core():  # There the program wakes in another order.
+        signal_during_stall_discards_round(number, stall)
+for pair in itertools.product(STOP_SIGNALS, repeat=2):
     more_signals_change_nothing(*pair)
 slow_reader_delays_no_round()
-stuck_reader_delays_no_exit(rounds=1)
-stuck_reader_delays_no_exit(rounds=9)
-stuck_reader_gets_only_whole_lines()
-stuck_reader_of_both_streams_delays_no_exit()
+for number in STOP_SIGNALS:
+    signal_after_last_round_changes_no_line(number)
+    stuck_reader_delays_no_exit(number, rounds=1)
+    stuck_reader_delays_no_exit(number, rounds=9)
+    stuck_reader_gets_only_whole_lines(number)
+    stuck_reader_of_both_streams_delays_no_exit(number)
 closed_terminal_leaves_log("2 STOP a shutdown\nEND a stopped\n")
+for setup in itertools.product([["a"], MANY_ZONES], [subprocess.PIPE, subprocess.STDOUT]):
+    closed_terminal_loses_output(*setup)
