@@ -18,8 +18,6 @@
 - After a signal, which matters more to a reader that's behind: the exit within a second, or the
   shutdown lines? Here it's the exit, with code 1, so the last that the reader hears of a zone may be
   CLEAR. The alternative is to wait for the reader.
-- Should SIGHUP, as when the terminal closes, stop the zones too? Here it kills the program with no
-  shutdown or END lines, since R9 names only SIGINT and SIGTERM.
 
 ## Rules that must always hold
 1. A reading that is old, or faster than CALM, never counts as calm.
@@ -30,6 +28,9 @@
 5. A dead sensor never holds up another sensor or an alarm, and a late answer never counts.
 6. When the monitor is told to shut down, it's gone within a second and leaves no zone open.
 7. A faulty scenario is refused whole, before anything is polled or printed.
+8. A hang-up shuts the monitor down just as SIGTERM does, with the same lines and within the same
+   second, unless rule 9 applies.
+9. A run that was started with hang-ups ignored gives the same output whether or not one comes.
 
 ## Other rules
 - Fields may have several spaces between or around them, and a line of only spaces is blank. A tab is

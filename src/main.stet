@@ -38,8 +38,9 @@ fn main() -> u8 {
   [file] = Env.args() else return io.report(2, "usage")
 
   // A script's background job starts with SIGINT ignored, and loses any that comes before this
-  // line. until_signal would leave it ignored.
-  sockets.receive_signals([:int, :term], signals => {
+  // line. until_signal would leave it ignored. receive_signals leaves only SIGHUP ignored, so a run
+  // under nohup outlives its terminal.
+  sockets.receive_signals([:int, :term, :hup], signals => {
     Scenario { site, scripts } = tasks.cancel_when(
       () => load("{file}"),
       () => die_at_signal(signals),
