@@ -8,6 +8,7 @@ import select
 import signal
 import subprocess
 import termios
+import threading
 import time
 
 STOP_SIGNALS = [signal.SIGINT, signal.SIGTERM, signal.SIGHUP]
@@ -20,8 +21,8 @@ def running(lines, stderr=subprocess.PIPE, **options):
 
 
 @contextlib.contextmanager
-def running_on(path, stderr=subprocess.PIPE, stdout=subprocess.PIPE, **options):
-    command = [os.environ["PROGRAM"], path]
+def running_on(path, stderr=subprocess.PIPE, stdout=subprocess.PIPE, launcher=(), **options):
+    command = [*launcher, os.environ["PROGRAM"], path]
     with subprocess.Popen(command, stdout=stdout, stderr=stderr, text=True, **options) as process:
         try:
             yield process
@@ -180,13 +181,13 @@ def terminal():
         }
 
 
-def closed_terminal_leaves_log(ending):
+def closed_terminal_leaves_log(ending, seconds=1, launcher=()):
     scenario = ["config 3 2000 150 100 1 5000", "zone a s", "sensor s 0:10:0 0:10:0 0:10:0"]
     with open("log", "w+") as log, terminal() as (window, options):
-        with running(scenario, stdout=log, **options) as process:
+        with running(scenario, stdout=log, launcher=launcher, **options) as process:
             time.sleep(1)
             window.close()
-            code = process.wait(1)
+            code = process.wait(seconds)
         log.seek(0)
         result = (code, log.read())
         assert result == (0, "0 STOP a startup\n1 CLEAR a\n" + ending), result
@@ -206,11 +207,61 @@ def closed_terminal_loses_output(zones, stderr):
                 assert process.stderr.read() == "cannot write\n"
 
 
+def ignore_hang_ups():
+    signal.signal(signal.SIGHUP, signal.SIG_IGN)
+
+
+@contextlib.contextmanager
+def hang_up_every_millisecond(process):
+    done = threading.Event()
+
+    def send():
+        while not done.is_set():
+            os.kill(process.pid, signal.SIGHUP)
+            time.sleep(0.001)
+
+    sender = threading.Thread(target=send)
+    sender.start()
+    try:
+        yield
+    finally:
+        done.set()
+        sender.join()
+
+
+def ignored_hang_ups_change_nothing(zones):
+    """They come during the load, a call and its retry, between rounds, and up to the exit."""
+    scenario = ["config 2 1000 150 100 2 0", "sensor s 100:fail 100:10:0 100:10:0"]
+    forms = ["0 STOP {} startup\n", "2 CLEAR {}\n", "END {} open\n"]
+    with running_on("pipe", preexec_fn=ignore_hang_ups) as process:
+        with hang_up_every_millisecond(process):
+            time.sleep(0.2)
+            assert process.poll() is None  # Or else opening the pipe would wait forever.
+            with open("pipe", "w") as file:
+                time.sleep(0.1)
+                file.write("\n".join(scenario + [f"zone {zone} s" for zone in zones]))
+            time.sleep(2)  # Many zones' lines then wait for longer than a signal would let them.
+            output = process.stdout.read()
+        assert (process.wait(1), process.stderr.read()) == (0, "")
+        assert output == "".join(form.format(zone) for form in forms for zone in zones)
+
+
+def signal_stops_run_that_ignores_hang_ups(number):
+    scenario = ["config 9 60000 150 100 1 0", "zone a s", "sensor s 200:10:0"]
+    with running(scenario, preexec_fn=ignore_hang_ups) as process:
+        expect_lines(process, "0 STOP a startup")
+        process.send_signal(signal.SIGHUP)
+        expect_lines(process, "1 CLEAR a")
+        process.send_signal(number)
+        assert process.wait(1) == 0
+        assert process.stdout.read() == "2 STOP a shutdown\nEND a stopped\n"
+
+
 signal.signal(signal.SIGHUP, signal.SIG_DFL)  # This script may itself be running under nohup.
 os.mkfifo("pipe")
 for setup in itertools.product(STOP_SIGNALS, [signal.SIG_DFL, signal.SIG_IGN]):
     if setup == (signal.SIGHUP, signal.SIG_IGN):
-        continue  # That's nohup, R9's one exception.
+        continue  # That's nohup (R10), which is tested last.
     signal_stops_zones(*setup)
     for delay in [0, 0.01, 0.03, 0.06, 0.1, 0.2]:
         signal_is_never_lost(*setup, delay)
@@ -231,3 +282,8 @@ for number in STOP_SIGNALS:
 closed_terminal_leaves_log("2 STOP a shutdown\nEND a stopped\n")
 for setup in itertools.product([["a"], MANY_ZONES], [subprocess.PIPE, subprocess.STDOUT]):
     closed_terminal_loses_output(*setup)
+closed_terminal_leaves_log("END a open\n", seconds=5, launcher=["nohup"])
+ignored_hang_ups_change_nothing(["a"])
+ignored_hang_ups_change_nothing(MANY_ZONES)
+signal_stops_run_that_ignores_hang_ups(signal.SIGINT)
+signal_stops_run_that_ignores_hang_ups(signal.SIGTERM)
