@@ -29,6 +29,7 @@ test "a malformed scenario is reported" with scenarios {
   contents = each(
     "config 1 300 150 100 1 5000\nzone a ghost\nsensor s 0:10:0\n",
     "config 1 300 100 100 1 5000\nzone a s\nsensor s 0:10:0\n",
+    "config 1 400 150 100 1 5000\nzone a\ts\nsensor s 0:10:0\n",
   )
 
   with_scenario(contents, () => {
@@ -109,6 +110,21 @@ test "a retry has the same deadline" with scenarios {
     sensor s 0:fail 0:10:0 400:fail 400:10:0
     """
   expect_output(contents, "0 STOP a startup\n1 CLEAR a\n2 STOP a s=timeout\nEND a stopped\n")
+}
+
+test "a reply exactly at the deadline is a timeout, and isn't retried" with scenarios {
+  steps = each("400:10:0 0:10:0", "400:fail 0:10:0 0:200:0", "200:fail 200:fail 0:10:0")
+  expect_output(
+    "config 3 400 150 100 1 5000\nzone a s\nsensor s 0:10:0 {steps}\n",
+    "0 STOP a startup\n1 CLEAR a\n2 STOP a s=timeout\n3 CLEAR a\nEND a open\n",
+  )
+}
+
+test "a file may have CR LF and a byte order mark" with scenarios {
+  expect_output(
+    "\u{feff}config 2 400 150 100 1 5000\r\n\r\nzone a s\r\nsensor s 0:10:0 0:150:0\r\n",
+    "0 STOP a startup\n1 CLEAR a\n2 STOP a s=wind\nEND a stopped\n",
+  )
 }
 
 test "a silent sensor doesn't hold up the others" with scenarios {
@@ -224,6 +240,16 @@ fn scenario_with_retry(rounds: Int, retry: Str) -> Text {
 }
 
 const round_2_discarded = "0 STOP a startup\n1 CLEAR a\n2 STOP a shutdown\nEND a stopped\n"
+
+test "a calm zone ends open, unless the terminal hangs up" with scenarios {
+  contents = "config 3 2000 150 100 1 5000\nzone a s\nsensor s 0:10:0 0:10:0 0:10:0\n"
+  hangs_up = each(false, true)
+  if hangs_up {
+    expect output_with_signals(contents, 1s, [:hup]) == round_2_discarded
+  } else {
+    expect_output(contents, "0 STOP a startup\n1 CLEAR a\nEND a open\n")
+  }
+}
 
 test "P6: signals during a retry discard the round, even the last" with scenarios {
   contents = scenario_with_retry(each(2, 9), each("3000:0:0", "3000:200:0", "3000:fail", "silent"))
