@@ -17,6 +17,18 @@ That prints:
 
 To use real devices, provide the port in src/anemometers.stet in place of src/player.stet.
 
+## If you act on the output
+**A CLEAR stands only while the monitor is running.** Output can be cut off, and a program can be
+killed. **If the output ends without all of its END lines, take every zone as stopped.**
+
+## Stopping a run
+SIGINT (Ctrl-C), SIGTERM or SIGHUP (closing the terminal) stops every zone of a run that's under way,
+and ends it. To have a run outlive its terminal, start it with `nohup`:
+
+    nohup tmp/windwatch tmp/site.txt > tmp/site.log &
+
+SIGINT and SIGTERM still stop that run.
+
 ## What's proved
 The proofs cover calls that return. They don't rule out a panic or a hang.
 
@@ -71,15 +83,18 @@ is canceled, or if a line of output has no LF or can't be queued. Only a bug cou
 - A signal leads to the shutdown step, and to an exit within a second (P6). Signals are sent in any
   round of a drawn scenario, during a retry, at a round's last answer or deadline, twice, during a
   stall, and while the reader of the output is stuck. One that comes while FILE is being loaded ends
-  the program too.
+  the program too, and one after the last round changes no END line.
+- A hang-up does just what SIGTERM does, and changes nothing if it was ignored at startup.
+  test/live.py closes a real terminal, with and without `nohup`.
 - Output that's cut off in a pipe ends with a whole line.
 - Rounds, answers and deadlines keep their times however long PERIOD is. `slow/punctual.py` measures
   that in real time. It takes a minute, so run it by hand, with the built program's path in PROGRAM.
 
-The timing depends on the machine keeping up:
+P5 and P6 hold as far as the machine keeps up. No scenario is refused or warned about for its size,
+and calls that an overloaded machine makes late get `timeout`. These are the measured limits:
 - With a PERIOD of 100, 10,000 sensors kept their times. With 30,000, a sensor that should have
-  answered in 50 ms sometimes got `timeout`, even if all the others were silent, which P5 rules out.
+  answered in 50 ms sometimes got `timeout`, even if all the others were silent.
 - With 100,000 zones and as many sensors, a one-round run took 0.4 s and 170 MB, and a signal ended
   the program in about 0.2 s. With 300,000, it ended within 0.5 s.
 - With a million of each, a run took 3 s and 1.6 GB, and a signal during a round took 1.3 to 2.6 s,
-  which is more than P6 allows.
+  which is past P6's second.
