@@ -4,6 +4,8 @@
 None.
 
 ## Rules that must always hold
+Each holds for each zone by that zone's own limits: its rating's, or the config's if it has none.
+
 1. A reading that is old, or faster than CALM, never counts as calm.
 2. Nobody is sent back to work until every sensor of the zone has been calm for NEED rounds in a row.
 3. Work stops in the very round in which one of the zone's sensors is unsafe, and no other round
@@ -17,6 +19,9 @@ None.
 8. A hang-up shuts the monitor down just as SIGTERM does, with the same lines and within the same
    second, unless rule 9 applies.
 9. A run that was started with hang-ups ignored gives the same output whether or not one comes.
+10. No zone is open after a round in which one of its sensors has a mean at or above that zone's MEAN.
+11. A missing, late or stale reading never enters a mean.
+12. Adding, changing or removing one zone's valid rating never changes another zone's lines.
 
 ## Other rules
 - Fields may have several spaces between or around them, and a line of only spaces is blank.
