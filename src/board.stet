@@ -1,51 +1,68 @@
 // The state of every zone. Its methods return the lines to print.
-import ./polling { Results }
-import ./rules { State, Streak }
-import ./site { Zone }
+import ./polling { Outcomes }
+import ./rules { Rating, State, Streak }
+import ./site { Site, Zone }
+import ./weather { Weather, result_after }
 
 // Zones, and each zone's sensors, are kept sorted, since that's how they're printed.
-pub type Board {
-  zones: List<ZoneStatus>,
-  history: ProofOnly<List<Results>> = proof_only([]),  // every round that has been judged
-}
-  claim every zone in @zones { zone.streak == calm_run(zone.sensors, @history) }
+pub type Board { zones: List<ZoneStatus>, weather: Weather }
+  claim every zone in @zones {
+    zone.streak == calm_run(zone.sensors, zone.rating, @weather.max_age, @weather.history)
+  }
 
   // Nobody is at work unless each of the zone's sensors gave a safe reading in the latest round.
   claim every zone in @zones {
-    if zone.state is :open {
-      @history.last() is some(latest) and is_safe(zone.sensors, latest)
-    }
+    if zone.state is :open { is_safe(zone, @weather) }
   }
 
-type ZoneStatus { name: Text, sensors: List<Text>, state: State = :stopped, streak: Streak = 0 }
+type ZoneStatus {
+  name: Text,
+  sensors: List<Text>,
+  rating: Rating,
+  state: State = :stopped,
+  streak: Streak = 0,
+}
 
-pub spec fn Board.rounds_judged(self) -> Int { @history.size }
+pub spec fn Board.rounds_judged(self) -> Int { @weather.history.size }
 
 pub spec fn Board.is_all_stopped(self) -> Bool {
   every zone in @zones { zone.state is :stopped }
 }
 
-spec fn is_calm(sensors: [Text], round: Results) -> Bool {
-  every sensor in sensors { round.get(sensor) is some(:calm) }
+// Whether the sensors were all calm in the last of these rounds.
+spec fn is_calm(sensors: [Text], rating: Rating, max_age: Duration, history: [Outcomes]) -> Bool {
+  every sensor in sensors {
+    result_after(history, sensor, rating, max_age) is some(:calm)
+  }
 }
 
-spec fn is_safe(sensors: [Text], round: Results) -> Bool {
-  every sensor in sensors { round.get(sensor) is some(:calm | :breezy) }
+spec fn is_safe(zone: ZoneStatus, seen: Weather) -> Bool {
+  every sensor in zone.sensors {
+    result_after(seen.history, sensor, zone.rating, seen.max_age) is some(:calm | :breezy)
+  }
 }
 
 // Whether there have been this many rounds, and the sensors were all calm in the last this many.
-spec fn was_calm_for(count: Int, sensors: [Text], history: [Results]) -> Bool {
-  count <= history.size
-    and every index in history.size - count..history.size { is_calm(sensors, history[index]) }
+spec fn was_calm_for(
+  count: Int,
+  sensors: [Text],
+  rating: Rating,
+  max_age: Duration,
+  history: [Outcomes],
+) -> Bool {
+  count <= history.size and every index in history.size - count..history.size {
+    is_calm(sensors, rating, max_age, history[..index + 1])
+  }
 }
 
 // How many rounds in a row, up to the latest, the sensors were all calm in.
-spec fn calm_run(sensors: [Text], history: [Results]) -> Int {
-  claim 0 <= result and was_calm_for(result, sensors, history)
-  claim result == history.size or not is_calm(sensors, history[history.size - result - 1])
+spec fn calm_run(sensors: [Text], rating: Rating, max_age: Duration, history: [Outcomes]) -> Int {
+  claim 0 <= result and was_calm_for(result, sensors, rating, max_age, history)
+  claim result == history.size
+    or not is_calm(sensors, rating, max_age, history[..history.size - result])
 
-  latest = history.last() else return 0
-  if is_calm(sensors, latest) { calm_run(sensors, history[..history.size - 1]) + 1 } else { 0 }
+  if history.is_empty() or not is_calm(sensors, rating, max_age, history) { return 0 }
+  calm_run(sensors, rating, max_age, history[..history.size - 1]) + 1
 }
 
 spec fn stands_for(status: ZoneStatus, zone: Zone) -> Bool {
@@ -54,28 +71,32 @@ spec fn stands_for(status: ZoneStatus, zone: Zone) -> Bool {
 
 spec fn has_same_zones(now: [ZoneStatus], before: [ZoneStatus]) -> Bool {
   now.size == before.size and every index, was in before {
-    now[index].name == was.name and now[index].sensors == was.sensors
+    now[index].name == was.name
+      and now[index].sensors == was.sensors
+      and now[index].rating == was.rating
   }
 }
 
-spec fn announcement(round: Int, was: ZoneStatus, now: State, results: Results) -> [u8] {
+spec fn announcement(round: Int, was: ZoneStatus, now: State, seen: Weather) -> [u8] {
   match (was.state, now) {
     (:stopped, :open) => "{round} CLEAR {was.name}\n".bytes
-    (:open, :stopped) => "{round} STOP {was.name} {causes(was.sensors, results)}\n".bytes
+    (:open, :stopped) => "{round} STOP {was.name} {causes(was.sensors, was.rating, seen)}\n".bytes
     else => []
   }
 }
 
-pub fn Board.new(zones: [Zone]) -> Board {
-  claim result.zones.size == zones.size and result.history.size == 0
-  claim every zone in zones {
+pub fn Board.new(watched: Site) -> Board {
+  claim result.zones.size == watched.zones.size and result.rounds_judged() == 0
+  claim every zone in watched.zones {
     any status in result.zones { stands_for(status, zone) }
   }
 
   claim every status in result.zones {
-    any zone in zones { stands_for(status, zone) }
+    any zone in watched.zones { stands_for(status, zone) }
   }
 
+  claim result.weather.max_age == watched.config.max_age
+  claim every zone in result.zones { zone.rating == watched.config.rating() }
   claim every zone in result.zones { zone.state is :stopped and zone.streak == 0 }
 
   claim every index in 1..result.zones.size {
@@ -84,10 +105,14 @@ pub fn Board.new(zones: [Zone]) -> Board {
 
   claim every zone in result.zones { zone.sensors.is_sorted() }
 
-  by_name = zones.sorted_by(zone => zone.name[..])
-  Board {
-    zones: by_name.map(zone => ZoneStatus { name: zone.name, sensors: zone.sensors.sorted() }),
-  }
+  by_name = watched.zones.sorted_by(zone => zone.name[..])
+  zones = by_name.map(zone => ZoneStatus {
+    name: zone.name,
+    sensors: zone.sensors.sorted(),
+    rating: watched.config.rating(),
+  })
+
+  Board { zones, weather: Weather.new(watched) }
 }
 
 pub fn Board.startup_lines(self) -> Text {
@@ -99,37 +124,37 @@ pub fn Board.end_lines(self) -> Text {
 }
 
 // Advances every zone by a round, and returns a line for each one that changed.
-pub fn Board.judge(edit self, round: Int, results: Results, need: Int) -> Text {
-  require need >= 1
-
-  claim identical(@history, old @history + [results])
+pub fn Board.judge(edit self, round: Int, take outcomes: Outcomes) -> Text {
+  claim identical(@weather.history, old @weather.history + [old outcomes])
+  claim @weather.max_age == old @weather.max_age
   claim has_same_zones(@zones, old @zones)
 
   // A stopped zone opens exactly when its own sensors have been calm for NEED rounds in a row, and
   // an open one stays open exactly when they're all safe.
   claim every index, was in old @zones {
     (@zones[index].state is :open) == match was.state {
-      :stopped => was_calm_for(need, was.sensors, @history)
-      :open => is_safe(was.sensors, results)
+      :stopped =>
+        was_calm_for(was.rating.need, was.sensors, was.rating, @weather.max_age, @weather.history)
+      :open => is_safe(was, @weather)
     }
   }
 
   // Every change is announced, and nothing else is.
   claim result.bytes == range_list(0, @zones.size)
-    .flat_map(index => announcement(round, (old @zones)[index], @zones[index].state, results))
+    .flat_map(index => announcement(round, (old @zones)[index], @zones[index].state, @weather))
 
+  @weather.record(outcomes)
   var lines = ""
   for done, edit zone in @zones {
     invariant lines.bytes == range_list(0, done)
-      .flat_map(index => announcement(round, (old @zones)[index], @zones[index].state, results))
+      .flat_map(index => announcement(round, (old @zones)[index], @zones[index].state, @weather))
 
-    found =
-      zone.sensors.map(sensor => results.get(sensor) else panic("each zoned sensor is polled"))
-    (state, streak) = rules.advance(zone.state, zone.streak, found, need)
+    found = zone.sensors.map(sensor => @weather.result_of(sensor, zone.rating))
+    (state, streak) = rules.advance(zone.state, zone.streak, found, zone.rating.need)
     if state != zone.state {
       lines.add(match state {
         :open => "{round} CLEAR {zone.name}\n"
-        :stopped => "{round} STOP {zone.name} {causes(zone.sensors, results)}\n"
+        :stopped => "{round} STOP {zone.name} {causes(zone.sensors, zone.rating, @weather)}\n"
       })
     }
 
@@ -137,13 +162,12 @@ pub fn Board.judge(edit self, round: Int, results: Results, need: Int) -> Text {
     zone.streak = streak
   }
 
-  @history = proof_only(@history + [results])
   lines
 }
 
 // Stops every zone, and returns a line for each one that was open.
 pub fn Board.shut_down(edit self, round: Int) -> Text {
-  claim has_same_zones(@zones, old @zones) and identical(@history, old @history)
+  claim has_same_zones(@zones, old @zones) and identical(@weather, old @weather)
   claim @is_all_stopped()
   claim result.bytes == (old @zones)
     .filter(zone => zone.state is :open)
@@ -158,17 +182,18 @@ pub fn Board.shut_down(edit self, round: Int) -> Text {
   lines
 }
 
-spec fn cause(sensor: Text, results: Results) -> Text? {
-  if results.get(sensor) is some(:unsafe(reason)) { "{sensor}={reason.name}" } else { none }
+spec fn cause(sensor: Text, rating: Rating, seen: Weather) -> Text? {
+  found = result_after(seen.history, sensor, rating, seen.max_age)
+  if found is some(:unsafe(reason)) { "{sensor}={reason.name}" } else { none }
 }
 
-fn causes(sensors: [Text], results: Results) -> Text {
+fn causes(sensors: [Text], rating: Rating, seen: Weather) -> Text {
   // Each unsafe sensor is named with its own reason, and no other sensor is.
-  claim result == sensors.filter_map(sensor => cause(sensor, results)).join(",")
+  claim result == sensors.filter_map(sensor => cause(sensor, rating, seen)).join(",")
 
   var listed = List<Text>()
   for sensor in sensors {
-    if results[sensor] is :unsafe(reason) { listed.push("{sensor}={reason.name}") }
+    if seen.result_of(sensor, rating) is :unsafe(reason) { listed.push("{sensor}={reason.name}") }
   }
 
   listed.join(",")

@@ -1,6 +1,6 @@
 // Runs the rounds on their schedule.
 import ./board { Board }
-import ./polling { Results }
+import ./polling { Outcomes }
 import ./site { Config, Site }
 import ./timing
 
@@ -9,13 +9,11 @@ import ./timing
 // before it judges a round.
 pub fn watch(watched: Site, report: fn(Text), should_stop: fn() -> Bool) {
   // The zones, the sensors and the limits are the scenario's own.
-  claim before Board.new(listed) { listed == watched.zones }
-  claim before polling.poll(polled, _, _) { polled == watched.zoned_sensors() }
-  claim before polling.poll_sensor(_, limits, _) { limits == watched.config }
-  claim before Board.judge(_, _, _, need) { need == watched.config.need }
+  claim before Board.new(listed) { listed == watched }
+  claim before polling.poll(polled, _) { polled == watched.zoned_sensors() }
 
-  // Round K is judged by the Kth poll's results, on a board that has seen every round before it.
-  claim before Board.judge(judging, number, judged, _) {
+  // Round K is judged by the Kth poll's outcomes, on a board that has seen every round before it.
+  claim before Board.judge(judging, number, judged) {
     number == polling.poll.calls.size
       and number == judging.rounds_judged() + 1
       and last polling.poll returned some(polled)
@@ -30,14 +28,14 @@ pub fn watch(watched: Site, report: fn(Text), should_stop: fn() -> Bool) {
 
   config = watched.config
   sensors = watched.zoned_sensors()
-  var zones = Board.new(watched.zones)
+  var zones = Board.new(watched)
   report(zones.startup_lines())
 
   // Each start is worked out from the last, and not from the clock, so that delays don't add up.
   var start = Clock.monotonic()
   for round in 1..=config.rounds {
-    if run_round(sensors, config, start) is some(results) and not should_stop() {
-      report(zones.judge(round, results, config.need))
+    if run_round(sensors, config, start) is some(outcomes) and not should_stop() {
+      report(zones.judge(round, outcomes))
     } else {
       report(zones.shut_down(round))
       break
@@ -50,7 +48,7 @@ pub fn watch(watched: Site, report: fn(Text), should_stop: fn() -> Bool) {
 }
 
 // Waits for the round's start and polls the sensors. Returns none if it's canceled meanwhile.
-fn run_round(sensors: [Text], config: Config, start: MonotonicTime) -> Results? {
+fn run_round(sensors: [Text], config: Config, start: MonotonicTime) -> Outcomes? {
   if timing.sleep_until(start) is not :woke { return none }
-  polling.poll(sensors, config, deadline: start + config.period)
+  polling.poll(sensors, deadline: start + config.period)
 }

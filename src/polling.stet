@@ -1,42 +1,41 @@
 // One round's calls: all at once, each with one retry, under one deadline.
 import tasks
 import ./anemometers { Anemometers }
-import ./rules { SensorResult }
-import ./site { Config }
+import ./rules { Outcome }
 import ./timing
 
-// Each sensor's result, by its name.
-pub type Results = Map<Text, SensorResult>
+// Each sensor's outcome, by its name.
+pub type Outcomes = Map<Text, Outcome>
 
-// Returns as soon as every sensor has a result, or with none if the caller is canceled.
-pub fn poll(sensors: [Text], config: Config, deadline: MonotonicTime) -> Results? {
-  // R2: each sensor is polled once, and its result is filed under its own name.
+// Returns as soon as every sensor has an outcome, or with none if the caller is canceled.
+pub fn poll(sensors: [Text], deadline: MonotonicTime) -> Outcomes? {
+  // R2: each sensor is polled once, and its outcome is filed under its own name.
   claim if result is not none { poll_sensor.calls.size == sensors.size }
-  claim if result is some(results) {
+  claim if result is some(outcomes) {
     every sensor in sensors {
-      any poll_sensor(polled, _, _) returned found {
-        polled == sensor and results.get(sensor) == found
+      any poll_sensor(polled, _) returned found {
+        polled == sensor and outcomes.get(sensor) == found
       }
     }
   }
 
   found = tasks.cancel_when(
-    () => tasks.map(sensors, sensor => poll_sensor(sensor, config, deadline)),
+    () => tasks.map(sensors, sensor => poll_sensor(sensor, deadline)),
     () => wake_at(deadline),
   )
 
-  // The results come back in the sensors' order, whichever task ends first.
+  // The outcomes come back in the sensors' order, whichever task ends first.
   prove every index, sensor in sensors {
-    any poll_sensor(polled, _, _) returned its_result {
-      polled == sensor and its_result == found[index]
+    any poll_sensor(polled, _) returned its_outcome {
+      polled == sensor and its_outcome == found[index]
     }
   }
 
   if tasks.is_canceled() { return none }
 
-  var results = Results()
-  for index, sensor in sensors { results[sensor] = found[index] }
-  results
+  var outcomes = Outcomes()
+  for index, sensor in sensors { outcomes[sensor] = found[index] }
+  outcomes
 }
 
 // A call's time limit is one long wait, which would overrun. It's noticed on time if any task wakes
@@ -46,7 +45,7 @@ fn wake_at(deadline: MonotonicTime) {
   _ = timing.sleep_until(deadline + forever)
 }
 
-fn poll_sensor(sensor: Str, config: Config, deadline: MonotonicTime) -> SensorResult {
+fn poll_sensor(sensor: Str, deadline: MonotonicTime) -> Outcome {
   // R3: it calls only this sensor, and a second time only after a failure.
   claim before Anemometers.read(called) { called == sensor }
   claim 1 <= Anemometers.read.calls.size <= 2
@@ -55,23 +54,21 @@ fn poll_sensor(sensor: Str, config: Config, deadline: MonotonicTime) -> SensorRe
   }
 
   claim before read_before(_, limit) { limit == deadline }
-  claim if result is :unsafe(:failed) { Anemometers.read.calls.size == 2 }
+  claim if result is :failed { Anemometers.read.calls.size == 2 }
 
-  // R5, by the scenario's own limits.
+  // The outcome is the last call's.
   claim last read_before returned reply and match reply {
-    :answered(reading) =>
-      result == rules.classify(reading.speed, reading.age, config.stop, config.calm, config.max_age)
-    :failed | :malformed => result is :unsafe(:failed)
-    :timed_out | :canceled => result is :unsafe(:timeout)
+    :answered(reading) => result == :answered(reading.speed, reading.age)
+    :failed | :malformed => result is :failed
+    :timed_out | :canceled => result is :timeout
   }
 
-  // A sensor never passes as safe unless it really answered, with a fresh reading below STOP, and
-  // the clock was then short of the deadline.
-  claim if result is not :unsafe(_) {
+  // A reading is never passed on unless the sensor really gave it, and the clock was then short of
+  // the deadline.
+  claim if result is :answered(speed, age) {
     last Anemometers.read returned :answered(reading)
-      and reading.age <= config.max_age
-      and reading.speed < config.stop
-      and (result is :breezy or reading.speed <= config.calm)
+      and reading.speed == speed
+      and reading.age == age
       and last read_clock returned now
       and now < deadline
   }
@@ -79,10 +76,9 @@ fn poll_sensor(sensor: Str, config: Config, deadline: MonotonicTime) -> SensorRe
   var reply = read_before(sensor, deadline)
   if reply is :failed | :malformed { reply = read_before(sensor, deadline) }
   match reply {
-    :answered(reading) =>
-      rules.classify(reading.speed, reading.age, config.stop, config.calm, config.max_age)
-    :failed | :malformed => :unsafe(:failed)
-    :timed_out | :canceled => :unsafe(:timeout)
+    :answered(reading) => :answered(reading.speed, reading.age)
+    :failed | :malformed => :failed
+    :timed_out | :canceled => :timeout
   }
 }
 

@@ -2,7 +2,7 @@ import sim
 import ./player { Player, Playlist }
 import ./scenario
 
-data Round { results: List<SensorResult>, took: Duration }
+data Round { outcomes: List<Outcome>, took: Duration }
 
 // Polls one sensor for each script, in consecutive rounds that have these times to their deadlines.
 fn play(scripts: [Str], time_limits: [Duration]) -> List<Round> {
@@ -14,46 +14,48 @@ fn play(scripts: [Str], time_limits: [Duration]) -> List<Round> {
   with Playlist = copy parsed.scripts, Anemometers = Player {} {
     time_limits.map(limit => {
       start = Clock.monotonic()
-      results = poll(sensors, parsed.site.config, start + limit) else panic("nothing cancels it")
-      Round { results: results.values(), took: Clock.monotonic() - start }
+      outcomes = poll(sensors, start + limit) else panic("nothing cancels it")
+      Round { outcomes: outcomes.values(), took: Clock.monotonic() - start }
     })
   }
 }
 
-fn poll_one(steps: Str) -> (SensorResult, Duration) {
+fn poll_one(steps: Str) -> (Outcome, Duration) {
   round = play([steps], [600ms])[0]
-  (round.results[0], round.took)
+  (round.outcomes[0], round.took)
 }
 
 test poll_one {
-  "599:10:0"                 => (:calm, 599ms)
-  "600:10:0"                 => (:unsafe(:timeout), 600ms)
-  "silent 0:10:0"            => (:unsafe(:timeout), 600ms)
-  "100:fail 200:120:0"       => (:breezy, 300ms)
-  "100:fail 200:fail 0:10:0" => (:unsafe(:failed), 300ms)
-  "400:fail 400:10:0"        => (:unsafe(:timeout), 600ms)
-  "300:fail 300:fail"        => (:unsafe(:timeout), 600ms)
-  "0:10:5001 0:10:0"         => (:unsafe(:stale), 0ms)
+  "599:10:0"                 => (:answered(10, 0ms), 599ms)
+  "600:10:0"                 => (:timeout, 600ms)
+  "silent 0:10:0"            => (:timeout, 600ms)
+  "100:fail 200:120:0"       => (:answered(120, 0ms), 300ms)
+  "100:fail 200:fail 0:10:0" => (:failed, 300ms)
+  "400:fail 400:10:0"        => (:timeout, 600ms)
+  "300:fail 300:fail"        => (:timeout, 600ms)
+  "0:10:5001 0:10:0"         => (:answered(10, 5001ms), 0ms)
 }
 
 test "sensors are called at once, and the round ends with the last answer" {
-  expect play(["400:10:0", "300:200:0", "400:120:0"], [600ms])
-    == [Round { results: [:calm, :unsafe(:wind), :breezy], took: 400ms }]
+  expect play(["400:10:0", "300:200:0", "400:120:0"], [600ms]) == [
+    Round { outcomes: [:answered(10, 0ms), :answered(200, 0ms), :answered(120, 0ms)], took: 400ms },
+  ]
 }
 
 test "P5: silent sensors delay no call or retry, and don't hold the round past its deadline" {
-  expect play(["silent", "599:10:0", "300:fail 299:10:0", ""], [600ms])
-    == [Round { results: [:unsafe(:timeout), :calm, :calm, :unsafe(:timeout)], took: 600ms }]
+  expect play(["silent", "599:10:0", "300:fail 299:10:0", ""], [600ms]) == [
+    Round { outcomes: [:timeout, :answered(10, 0ms), :answered(10, 0ms), :timeout], took: 600ms },
+  ]
 }
 
 test "a failure at the deadline isn't retried" {
-  expect play(["600:fail 0:10:0"], [600ms, 600ms])[1].results == [:calm]
+  expect play(["600:fail 0:10:0"], [600ms, 600ms])[1].outcomes == [:answered(10, 0ms)]
 }
 
 test "a round that starts past its deadline spends a step, and doesn't count the answer" {
   rounds = play(["0:10:0 0:200:0"], [-1s, 600ms])
-  expect rounds[0].results == [:unsafe(:timeout)]
-  expect rounds[1].results == [:unsafe(:wind)]
+  expect rounds[0].outcomes == [:timeout]
+  expect rounds[1].outcomes == [:answered(200, 0ms)]
 }
 
 // Simulated time limits never overrun, so only slow/punctual.py can show the harm of this.

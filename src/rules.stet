@@ -5,7 +5,13 @@ pub type Streak = Int where it >= 0
 
 pub type Reason = timeout | failed | stale | wind
 
-// What one round found out from one sensor.
+// What one round found out from one sensor. It's the same for every zone.
+pub type Outcome = answered(speed: Speed, age: Duration) | failed | timeout
+
+// The limits that one zone is judged by.
+pub data Rating { stop: Speed, calm: Speed, need: Int } where need >= 1 and calm < stop
+
+// What an outcome means for one zone.
 pub type SensorResult = unsafe(Reason) | calm | breezy
 
 pub type State = stopped | open
@@ -31,6 +37,23 @@ pub fn classify(
   if age > max_age { return :unsafe(:stale) }
   if speed >= stop { return :unsafe(:wind) }
   if speed <= calm { :calm } else { :breezy }
+}
+
+// R5, by one zone's limits.
+pub fn assess(outcome: Outcome, rating: Rating, max_age: Duration) -> SensorResult {
+  // A sensor never passes as safe unless it answered, with a fresh reading below STOP.
+  claim if result is not :unsafe(_) {
+    outcome is :answered(speed, age)
+      and age <= max_age
+      and speed < rating.stop
+      and (result is :breezy or speed <= rating.calm)
+  }
+
+  match outcome {
+    :answered(speed, age) => classify(speed, age, rating.stop, rating.calm, max_age)
+    :failed => :unsafe(:failed)
+    :timeout => :unsafe(:timeout)
+  }
 }
 
 // Returns a zone's state and streak after a round in which its sensors had these results.

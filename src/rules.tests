@@ -15,3 +15,14 @@ test advance {
   :open, 2, [:breezy, :calm], 2           => (:open, 0)
   :open, 2, [:calm, :unsafe(:timeout)], 2 => (:stopped, 0)
 }
+
+const bare = Rating { stop: 150, calm: 100, need: 1 }
+
+test assess {
+  :answered(10, 0s), bare, 5s     => :calm
+  :answered(120, 0s), bare, 5s    => :breezy
+  :answered(200, 0s), bare, 5s    => :unsafe(:wind)
+  :answered(10, 5001ms), bare, 5s => :unsafe(:stale)
+  :failed, bare, 5s               => :unsafe(:failed)
+  :timeout, bare, 5s              => :unsafe(:timeout)
+}

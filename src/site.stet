@@ -1,5 +1,5 @@
 // What the monitor knows of a scenario, which is all of it but the steps.
-import ./rules { Speed }
+import ./rules { Rating, Speed }
 
 pub data Config {
   rounds: Int,
@@ -9,6 +9,8 @@ pub data Config {
   need: Int,
   max_age: Duration,
 } where rounds >= 1 and need >= 1 and calm < stop
+
+pub fn Config.rating(self) -> Rating { Rating { stop: @stop, calm: @calm, need: @need } }
 
 pub data Zone { name: Text, sensors: List<Text> } where sensors.size > 0
 
