@@ -96,7 +96,7 @@ pub fn Board.new(watched: Site) -> Board {
   }
 
   claim result.weather.max_age == watched.config.max_age
-  claim every zone in result.zones { zone.rating == watched.config.rating() }
+  claim every zone in result.zones { zone.rating == watched.rating_of(zone.name) }
   claim every zone in result.zones { zone.state is :stopped and zone.streak == 0 }
 
   claim every index in 1..result.zones.size {
@@ -109,7 +109,7 @@ pub fn Board.new(watched: Site) -> Board {
   zones = by_name.map(zone => ZoneStatus {
     name: zone.name,
     sensors: zone.sensors.sorted(),
-    rating: watched.config.rating(),
+    rating: watched.rating_of(zone.name),
   })
 
   Board { zones, weather: Weather.new(watched) }

@@ -1,7 +1,7 @@
-// Draws scenarios, each with its own limits, zones and sensors. Their readings and delays lean
-// toward those limits, and some are calm for long enough to reach a large NEED.
+// Draws scenarios, each with its own limits, zones, ratings and sensors. Their readings and delays
+// lean toward those limits, and some are calm for long enough to reach a large NEED.
 import random { Rng }
-import ./model { Case, Limits, Step }
+import ./model { Case, Limits, Rating, Step }
 
 const max_number = 1_000_000_000
 
@@ -29,6 +29,11 @@ fn some_of(edit rng: Rng, items: [Text]) -> List<Text> {
   chosen
 }
 
+// A count of rounds, which may be more than the run has.
+fn draw_round_count(edit rng: Rng, rounds: Int) -> Int {
+  [1, 2, between(edit rng, 1, rounds), rounds, at_least(edit rng, rounds)][rng.below(5)]
+}
+
 fn draw_limits(edit rng: Rng) -> Limits {
   rounds = between(edit rng, 1, [4, 12, 40][rng.below(3)])
   stop = at_least(edit rng, 1)
@@ -37,7 +42,7 @@ fn draw_limits(edit rng: Rng) -> Limits {
     period: at_least(edit rng, 100),
     stop,
     calm: near_ends(edit rng, 0, stop - 1),
-    need: [1, 2, between(edit rng, 1, rounds), rounds, at_least(edit rng, rounds)][rng.below(5)],
+    need: draw_round_count(edit rng, rounds),
     max_age: at_least(edit rng, 0),
   }
 }
@@ -64,6 +69,19 @@ fn draw_step(edit rng: Rng, limits: Limits, percent_calm: Int) -> Step {
   }
 }
 
+// Its STOP and CALM are on either side of the site's, and often at the speeds that steps lean
+// toward.
+pub fn draw_rating(edit rng: Rng, limits: Limits) -> Rating {
+  stricter = near_ends(edit rng, limits.calm + 1, limits.stop)
+  looser = near_ends(edit rng, limits.stop, max_number)
+  stop = [stricter, looser, near_ends(edit rng, 1, limits.stop)][rng.below(3)]
+  Rating {
+    stop,
+    calm: [min(limits.calm, stop - 1), near_ends(edit rng, 0, stop - 1)][rng.below(2)],
+    need: draw_round_count(edit rng, limits.rounds),
+  }
+}
+
 pub fn draw(edit rng: Rng) -> Case {
   limits = draw_limits(edit rng)
   sensors = some_of(edit rng, names)
@@ -75,5 +93,8 @@ pub fn draw(edit rng: Rng) -> Case {
     steps[sensor] = List.filled_by(count, _ => draw_step(edit rng, limits, percent_calm))
   }
 
-  Case { limits, zones, steps }
+  percent_rated = [0, 50, 80][rng.below(3)]
+  rated = zones.keys().filter(_ => rng.below(100) < percent_rated)
+  ratings = Map.of(rated, zone => (zone, draw_rating(edit rng, limits)))
+  Case { limits, zones, steps, ratings }
 }

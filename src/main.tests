@@ -30,6 +30,8 @@ test "a malformed scenario is reported" with scenarios {
     "config 1 300 150 100 1 5000\nzone a ghost\nsensor s 0:10:0\n",
     "config 1 300 100 100 1 5000\nzone a s\nsensor s 0:10:0\n",
     "config 1 400 150 100 1 5000\nzone a\ts\nsensor s 0:10:0\n",
+    "config 1 300 150 100 1 5000\nzone a s\nsensor s 0:10:0\nrating s 110 80 1\n",
+    "config 1 300 150 100 1 5000\nrating a 110 80 1\nzone a s\nsensor s 0:10:0\nrating a 110 80 1\n",
   )
 
   with_scenario(contents, () => {
@@ -164,6 +166,36 @@ test "NEED is the scenario's own, and one breeze starts the count again" with sc
     sensor s {"0:0:0 ".repeat(need - 1)} 0:101:0 {"0:0:0 ".repeat(need)}
     """
   expect_output(contents, "0 STOP a startup\n{2 * need} CLEAR a\nEND a open\n")
+}
+
+test "zones that share a sensor each judge it by their own limits" with scenarios {
+  contents = """
+    rating sheet 110 80 3
+    config 8 300 150 100 2 5000
+    zone sheet m
+    zone yard m
+    zone bare m
+    rating bare 170 130 1
+    sensor m 0:80:0 0:80:0 0:80:0 0:109:0 0:110:0 0:150:0 0:170:0 0:130:0
+    """
+
+  expected = """
+    0 STOP bare startup
+    0 STOP sheet startup
+    0 STOP yard startup
+    1 CLEAR bare
+    2 CLEAR yard
+    3 CLEAR sheet
+    5 STOP sheet m=wind
+    6 STOP yard m=wind
+    7 STOP bare m=wind
+    8 CLEAR bare
+    END bare open
+    END sheet stopped
+    END yard stopped\n
+    """
+
+  expect_output(contents, expected)
 }
 
 // Round 1 is judged at 2 s and clears a and c. Round 2 starts at 10 s, finds wind at x at once, and

@@ -3,7 +3,17 @@
 
 pub type Step = answer(delay: Int, speed: Int, age: Int) | failure(delay: Int) | silent
 pub data Limits { rounds: Int, period: Int, stop: Int, calm: Int, need: Int, max_age: Int }
-pub data Case { limits: Limits, zones: Map<Text, List<Text>>, steps: Map<Text, List<Step>> }
+pub data Rating { stop: Int, calm: Int, need: Int }
+
+pub data Case {
+  limits: Limits,
+  zones: Map<Text, List<Text>>,
+  steps: Map<Text, List<Step>>,
+  ratings: Map<Text, Rating> = Map(),
+}
+
+// What a sensor gave in one round.
+pub type Sample = fresh(speed: Int) | missing(reason: Text)
 
 fn field(step: Step) -> Text {
   match step {
@@ -19,12 +29,16 @@ pub fn Case.file(self) -> Text {
   var text = "config {rounds} {period} {stop} {calm} {need} {max_age}\n"
   for zone, sensors in @zones { text.add("zone {zone} {sensors.join(" ")}\n") }
   for sensor, steps in @steps { text.add("sensor {sensor} {steps.map(field).join(" ")}\n") }
+  for zone, rating in @ratings {
+    text.add("rating {zone} {rating.stop} {rating.calm} {rating.need}\n")
+  }
+
   text
 }
 
-// Spends a sensor's steps for one round, and returns its result and how long that took.
-fn next_result(edit steps: List<Step>, limits: Limits) -> (Text, Int) {
-  timeout: (Text, Int) = ("timeout", limits.period)
+// Spends a sensor's steps for one round, and returns its sample and how long that took.
+fn next_sample(edit steps: List<Step>, limits: Limits) -> (Sample, Int) {
+  timeout: (Sample, Int) = (:missing("timeout"), limits.period)
   var elapsed = 0
   for _ in 0..2 {
     if steps.is_empty() { return timeout }
@@ -37,27 +51,26 @@ fn next_result(edit steps: List<Step>, limits: Limits) -> (Text, Int) {
       :answer(delay, speed, age) => {
         elapsed += delay
         if elapsed >= limits.period { return timeout }
-        if age > limits.max_age { return ("stale", elapsed) }
-        if speed >= limits.stop { return ("wind", elapsed) }
-        return (if speed <= limits.calm { "calm" } else { "breezy" }, elapsed)
+        if age > limits.max_age { return (:missing("stale"), elapsed) }
+        return (:fresh(speed), elapsed)
       }
     }
   }
 
-  ("failed", elapsed)
+  (:missing("failed"), elapsed)
 }
 
-pub data Round { start: Int, judged_at: Int, results: Map<Text, Text> }
+pub data Round { start: Int, judged_at: Int, samples: Map<Text, Sample> }
 
 pub fn Case.rounds(self) -> List<Round> {
   zoned = @steps.keys().filter(sensor => @zones.any((_, sensors) => sensors.has(sensor)))
   var rounds = List<Round>(), steps = copy @steps
   for index in 0..@limits.rounds {
     start = index * @limits.period
-    var round = Round { start, judged_at: start, results: Map() }
+    var round = Round { start, judged_at: start, samples: Map() }
     for sensor in zoned {
-      (found, took) = next_result(edit steps[sensor], @limits)
-      round.results[sensor] = found
+      (found, took) = next_sample(edit steps[sensor], @limits)
+      round.samples[sensor] = found
       round.judged_at = max(round.judged_at, start + took)
     }
 
@@ -67,19 +80,42 @@ pub fn Case.rounds(self) -> List<Round> {
   rounds
 }
 
+fn Case.rating(self, zone: Str) -> Rating {
+  @ratings.get(zone) else Rating { stop: @limits.stop, calm: @limits.calm, need: @limits.need }
+}
+
+// A sensor's result in the last of these rounds, for a zone with this rating.
+fn last_result(rounds: [Round], sensor: Str, rating: Rating) -> Text {
+  match rounds[rounds.size - 1].samples[sensor] {
+    :missing(reason) => reason
+    :fresh(speed) if speed >= rating.stop => "wind"
+    :fresh(speed) if speed <= rating.calm => "calm"
+    :fresh(_) => "breezy"
+  }
+}
+
+// Each round's results by sensor, as this zone sees them.
+fn Case.results(self, zone: Str, rounds: [Round]) -> List<Map<Text, Text>> {
+  rating = @rating(zone)
+  List.filled_by(rounds.size, index => {
+    Map.of(@zones[zone], sensor => (sensor, last_result(rounds[..index + 1], sensor, rating)))
+  })
+}
+
 pub fn Case.output(self) -> Text { @output_after(@limits.rounds) }
 
 // The whole output if only this many rounds are judged, and a signal cuts off any others.
 pub fn Case.output_after(self, judged: Int) -> Text {
-  need = @limits.need
   names = @zones.keys().sorted()
-  history = @rounds().map(round => round.results)
+  rounds = @rounds()
+  histories = Map.of(names, zone => (zone, @results(zone, rounds)))
   var output = "", open = Set<Text>()
   for zone in names { output.add("0 STOP {zone} startup\n") }
   for round in 1..=judged {
-    now = history[round - 1]
-    recent = history[..round].last_items(need)
     for zone in names {
+      need = @rating(zone).need
+      now = histories[zone][round - 1]
+      recent = histories[zone][..round].last_items(need)
       sensors = @zones[zone].sorted()
       bad = sensors.filter(sensor => now[sensor] != "calm" and now[sensor] != "breezy")
       was_calm = recent.all(past => sensors.all(sensor => past[sensor] == "calm"))

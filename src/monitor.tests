@@ -68,6 +68,28 @@ test "the output matches the model's, whatever the limits, zones and sensors" (s
   }
 }
 
+fn lines_of_others(case: Case, zone: Str) -> Text {
+  output_of(case.file())
+    .lines()
+    .filter(line => {
+      line.split(' ').get(if line.starts_with("END") { 1 } else { 2 }) != zone
+    })
+    .join("\n")
+}
+
+test "adding, changing or removing a zone's rating changes no other zone's lines" (seed: u32) {
+  var rng = random.new(seed)
+  var case = cases.draw(edit rng)
+  zone = case.zones.keys()[rng.below(case.zones.size)]
+  case.ratings.swap_remove(zone)
+  unrated = lines_of_others(case, zone)
+  for _ in 0..3 {
+    case.ratings[zone] = cases.draw_rating(edit rng, case.limits)
+    file = case.file()
+    expect (file, lines_of_others(case, zone)) == (file, unrated)
+  }
+}
+
 test "P4: answers give the same output in every order, and in ties" {
   x = each(0, 100, 200)
   y = each(0, 100, 200)

@@ -1,6 +1,7 @@
 // Reads a scenario file.
 import ./anemometers { Reading }
 import ./player { Scripts, Step }
+import ./rules { Rating }
 import ./site { Config, Site, Zone }
 
 const max_number = 1_000_000_000
@@ -32,8 +33,18 @@ pub fn parse(contents: [u8]) -> Scenario {
     }
   }
 
+  // Each rating that was read is filed under its own zone, which is declared and has no other.
+  claim if succeeds {
+    result.site.ratings.size == parse_rating.calls.size
+      and every name, rating in result.site.ratings {
+        result.site.zones.any(zone => zone.name == name)
+          and any parse_rating(_, _) returned parsed { parsed.0 == name and parsed.1 == rating }
+      }
+  }
+
   text = contents.utf8() else fail Malformed {}
   var configs = List<Config>(), zones = List<Zone>(), steps = Map<Text, Deque<Step>>()
+  var ratings = Map<Text, Rating>()
   for line in text.lines() {
     invariant configs.size == parse_config.calls.size
 
@@ -42,6 +53,11 @@ pub fn parse(contents: [u8]) -> Scenario {
       [] => {}
       ["config", ..] => configs.push(parse_config(fields[1..]))
       ["zone", name, ..] => zones.push(parse_zone(name, fields[2..]))
+      ["rating", name, ..] => {
+        (zone, rating) = parse_rating(name, fields[2..])
+        if ratings.has(zone) { fail Malformed {} }
+        ratings.put(zone, rating)
+      }
       ["sensor", name, ..] => {
         if steps.has(name) { fail Malformed {} }
         steps.put(parse_name(name), Deque.of(fields[2..].map(parse_step)))
@@ -51,10 +67,12 @@ pub fn parse(contents: [u8]) -> Scenario {
   }
 
   [config] = configs else fail Malformed {}
-  if not are_distinct(zones.map(zone => zone.name)) { fail Malformed {} }
+  zone_names = Set.of(zones.map(zone => zone.name))
+  if zone_names.size != zones.size { fail Malformed {} }
+  if not ratings.all((zone, _) => zone_names.has(zone)) { fail Malformed {} }
   if not zones.all(zone => zone.sensors.all(sensor => steps.has(sensor))) { fail Malformed {} }
   if zones.is_empty() { fail Malformed {} }
-  Scenario { site: Site { config, zones }, scripts: Scripts { steps } }
+  Scenario { site: Site { config, zones, ratings }, scripts: Scripts { steps } }
 }
 
 spec fn written(field: Str) -> Int { value_of_digits(field, 10) }
@@ -108,6 +126,28 @@ fn parse_zone(name: Str, fields: [Str]) -> Zone {
   sensors = fields.map(parse_name)
   if sensors.is_empty() or not are_distinct(sensors) { fail Malformed {} }
   Zone { name: parse_name(name), sensors }
+}
+
+// Returns the zone's name and its rating.
+fn parse_rating(zone: Str, fields: [Str]) -> (Text, Rating) {
+  claim succeeds
+    == (is_name(zone)
+      and fields.size == 3
+      and fields.all(is_number)
+      and written(fields[1]) < written(fields[0])
+      and written(fields[2]) >= 1)
+
+  // Each limit is the number that's written in its place.
+  claim if succeeds {
+    result.0 == zone
+      and result.1.stop == written(fields[0])
+      and result.1.calm == written(fields[1])
+      and result.1.need == written(fields[2])
+  }
+
+  [stop, calm, need] = fields.map(parse_number) else fail Malformed {}
+  if need < 1 or calm >= stop { fail Malformed {} }
+  (parse_name(zone), Rating { stop, calm, need })
 }
 
 fn parse_step(field: Str) -> Step {

@@ -53,6 +53,30 @@ test "a config needs six numbers within their limits" {
   expect parse("config {numbers}\n{other_lines}") fails Malformed {}
 }
 
+test "a rating may come before its zone, and its numbers may be at their limits" {
+  (stop, calm, need) = each((110, 80, 3), (1, 0, 1), (1_000_000_000, 999_999_999, 1_000_000_000))
+  parsed = parse("rating a {stop} {calm} {need}\n{config_line}{other_lines}zone b s")
+  expect parsed.site.rating_of("a") == Rating { stop, calm, need }
+  expect parsed.site.rating_of("b") == Rating { stop: 150, calm: 100, need: 2 }
+}
+
+test "a rating needs its numbers within their limits" {
+  numbers = each(
+    "",
+    "110 80",
+    "110 80 1 90",
+    "110 110 1",
+    "80 110 1",
+    "110 80 0",
+    "110 -1 1",
+    "110 80 one",
+    "1000000001 80 1",
+    "110 80 1000000001",
+  )
+
+  expect parse("{config_line}{other_lines}rating a {numbers}") fails Malformed {}
+}
+
 test "a scenario needs a config and a zone" {
   expect parse("") fails Malformed {}
   expect parse(other_lines) fails Malformed {}
@@ -74,6 +98,9 @@ test "one bad line spoils a scenario" {
     "sensor t_1",
     "sensor é",
     "Sensor t",
+    "rating",
+    "rating ghost 110 80 1",
+    "rating A 110 80 1",
     "# note",
     "\t",
   )
@@ -142,6 +169,8 @@ test "one bad line spoils a drawn scenario, wherever it stands" (seed: u32) {
     "zone new {sensors.join(" ")} ghost",
     "sensor {sensor}",
     "sensor new {"silent ".repeat(rng.below(100))}0:0",
+    "rating ghost 2 1 1",
+    "rating {zone} 2 1 1\nrating {zone} 3 1 1",
     "{zone}",
   ]
 

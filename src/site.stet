@@ -10,11 +10,24 @@ pub data Config {
   max_age: Duration,
 } where rounds >= 1 and need >= 1 and calm < stop
 
-pub fn Config.rating(self) -> Rating { Rating { stop: @stop, calm: @calm, need: @need } }
-
 pub data Zone { name: Text, sensors: List<Text> } where sensors.size > 0
 
-pub data Site { config: Config, zones: List<Zone> }
+pub data Site {
+  config: Config,
+  zones: List<Zone>,
+  ratings: Map<Text, Rating> = Map(),  // by the zone's name
+}
+
+// R12: a zone's own rating, or else the config's limits.
+pub fn Site.rating_of(self, zone: Str) -> Rating {
+  claim match @ratings.get(zone) {
+    some(own) => result == own
+    none =>
+      result.stop == @config.stop and result.calm == @config.calm and result.need == @config.need
+  }
+
+  @ratings.get(zone) else Rating { stop: @config.stop, calm: @config.calm, need: @config.need }
+}
 
 // The sensors that are in some zone, once each.
 pub fn Site.zoned_sensors(self) -> List<Text> {
