@@ -11,6 +11,9 @@ pub type Outcome = answered(speed: Speed, age: Duration) | failed | timeout
 // The limits that one zone is judged by.
 pub data Rating { stop: Speed, calm: Speed, need: Int } where need >= 1 and calm < stop
 
+// The sum of some speeds, and how many there are.
+pub data Total { sum: Int = 0, count: Int = 0 }
+
 // What an outcome means for one zone.
 pub type SensorResult = unsafe(Reason) | calm | breezy
 
