@@ -75,11 +75,14 @@ pub fn draw_rating(edit rng: Rng, limits: Limits) -> Rating {
   stricter = near_ends(edit rng, limits.calm + 1, limits.stop)
   looser = near_ends(edit rng, limits.stop, max_number)
   stop = [stricter, looser, near_ends(edit rng, 1, limits.stop)][rng.below(3)]
-  Rating {
-    stop,
-    calm: [min(limits.calm, stop - 1), near_ends(edit rng, 0, stop - 1)][rng.below(2)],
-    need: draw_round_count(edit rng, limits.rounds),
+  calm = [min(limits.calm, stop - 1), near_ends(edit rng, 0, stop - 1)][rng.below(2)]
+  mean_and_window: (Int, Int)? = if stop - calm >= 2 and rng.below(4) > 0 {
+    (near_ends(edit rng, calm + 1, stop - 1), draw_round_count(edit rng, limits.rounds))
+  } else {
+    none
   }
+
+  Rating { stop, calm, need: draw_round_count(edit rng, limits.rounds), mean_and_window }
 }
 
 pub fn draw(edit rng: Rng) -> Case {
@@ -97,4 +100,25 @@ pub fn draw(edit rng: Rng) -> Case {
   rated = zones.keys().filter(_ => rng.below(100) < percent_rated)
   ratings = Map.of(rated, zone => (zone, draw_rating(edit rng, limits)))
   Case { limits, zones, steps, ratings }
+}
+
+// A case in which every zone has a MEAN. Its speeds are so few that means often cross it, meet it
+// exactly or miss it by a fraction.
+pub fn draw_long_blow(edit rng: Rng) -> Case {
+  limits = Limits { rounds: 40, period: 100, stop: 7, calm: 2, need: 1, max_age: 5 }
+  sensors = some_of(edit rng, names[..3])
+  var case = Case { limits, zones: Map(), steps: Map() }
+  for zone in some_of(edit rng, names) {
+    case.zones[zone] = some_of(edit rng, sensors)
+    mean_and_window = (between(edit rng, 3, 4), draw_round_count(edit rng, 8))
+    case.ratings[zone] = Rating { stop: 7, calm: 2, need: between(edit rng, 1, 2), mean_and_window }
+  }
+
+  for sensor in sensors {
+    case.steps[sensor] = List.filled_by(limits.rounds, _ => {
+      if rng.below(4) == 0 { draw_step(edit rng, limits, 50) } else { :answer(0, rng.below(7), 0) }
+    })
+  }
+
+  case
 }

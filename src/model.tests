@@ -3,7 +3,7 @@
 
 pub type Step = answer(delay: Int, speed: Int, age: Int) | failure(delay: Int) | silent
 pub data Limits { rounds: Int, period: Int, stop: Int, calm: Int, need: Int, max_age: Int }
-pub data Rating { stop: Int, calm: Int, need: Int }
+pub data Rating { stop: Int, calm: Int, need: Int, mean_and_window: (Int, Int)? = none }
 
 pub data Case {
   limits: Limits,
@@ -30,7 +30,9 @@ pub fn Case.file(self) -> Text {
   for zone, sensors in @zones { text.add("zone {zone} {sensors.join(" ")}\n") }
   for sensor, steps in @steps { text.add("sensor {sensor} {steps.map(field).join(" ")}\n") }
   for zone, rating in @ratings {
-    text.add("rating {zone} {rating.stop} {rating.calm} {rating.need}\n")
+    text.add("rating {zone} {rating.stop} {rating.calm} {rating.need}")
+    if rating.mean_and_window is some((mean, window)) { text.add(" {mean} {window}") }
+    text.add("\n")
   }
 
   text
@@ -84,11 +86,23 @@ fn Case.rating(self, zone: Str) -> Rating {
   @ratings.get(zone) else Rating { stop: @limits.stop, calm: @limits.calm, need: @limits.need }
 }
 
+// The fresh speeds that a sensor gave in these rounds.
+fn speeds(rounds: [Round], sensor: Str) -> List<Int> {
+  rounds.filter_map(round => if round.samples[sensor] is :fresh(speed) { speed } else { none })
+}
+
+// An average reaches MEAN when what's above MEAN makes up for what's below it.
+fn is_sustained(rounds: [Round], sensor: Str, rating: Rating) -> Bool {
+  (mean, window) = rating.mean_and_window else return false
+  speeds(rounds.last_items(window), sensor).sum(speed => speed - mean) >= 0
+}
+
 // A sensor's result in the last of these rounds, for a zone with this rating.
 fn last_result(rounds: [Round], sensor: Str, rating: Rating) -> Text {
   match rounds[rounds.size - 1].samples[sensor] {
     :missing(reason) => reason
     :fresh(speed) if speed >= rating.stop => "wind"
+    :fresh(_) if is_sustained(rounds, sensor, rating) => "sustained"
     :fresh(speed) if speed <= rating.calm => "calm"
     :fresh(_) => "breezy"
   }

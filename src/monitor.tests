@@ -68,6 +68,35 @@ test "the output matches the model's, whatever the limits, zones and sensors" (s
   }
 }
 
+test "the output matches the model's while means hover around MEAN" (seed: u32) {
+  var rng = random.new(seed)
+  case = cases.draw_long_blow(edit rng)
+  file = case.file()
+  expect (file, output_of(file)) == (file, case.output())
+}
+
+test "a gust leaves a ten-minute mean after exactly 6,000 rounds" {
+  text = """
+    config 6400 100 150 100 1 0
+    zone a s
+    rating a 1000000000 100 1 101 6000
+    sensor s {"0:100:0 ".repeat(299)} 0:6100:0 {"0:100:0 ".repeat(6100)}
+    """
+  expect output_of(text)
+    == "0 STOP a startup\n1 CLEAR a\n300 STOP a s=sustained\n6300 CLEAR a\nEND a open\n"
+}
+
+test "a mean is exact at the highest speeds" {
+  text = """
+    config 5 100 150 100 1 0
+    zone a s
+    rating a 1000000000 999999997 1 999999998 1000000000
+    sensor s 0:999999997:0 0:999999998:0 0:999999998:0 0:999999999:0 0:999999997:0
+    """
+  expect output_of(text)
+    == "0 STOP a startup\n1 CLEAR a\n4 STOP a s=sustained\n5 CLEAR a\nEND a open\n"
+}
+
 fn lines_of_others(case: Case, zone: Str) -> Text {
   output_of(case.file())
     .lines()
@@ -79,7 +108,7 @@ fn lines_of_others(case: Case, zone: Str) -> Text {
 
 test "adding, changing or removing a zone's rating changes no other zone's lines" (seed: u32) {
   var rng = random.new(seed)
-  var case = cases.draw(edit rng)
+  var case = if rng.below(2) == 0 { cases.draw(edit rng) } else { cases.draw_long_blow(edit rng) }
   zone = case.zones.keys()[rng.below(case.zones.size)]
   case.ratings.swap_remove(zone)
   unrated = lines_of_others(case, zone)

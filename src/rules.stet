@@ -3,13 +3,17 @@
 pub type Speed = Int where it >= 0  // in tenths of a metre per second
 pub type Streak = Int where it >= 0
 
-pub type Reason = timeout | failed | stale | wind
+pub type Reason = timeout | failed | stale | wind | sustained
 
 // What one round found out from one sensor. It's the same for every zone.
 pub type Outcome = answered(speed: Speed, age: Duration) | failed | timeout
 
+// A sensor's mean speed over the last `window` rounds has to stay below `mean`.
+pub data MeanLimit { mean: Speed, window: Int } where window >= 1
+
 // The limits that one zone is judged by.
-pub data Rating { stop: Speed, calm: Speed, need: Int } where need >= 1 and calm < stop
+pub data Rating { stop: Speed, calm: Speed, need: Int, sustained: MeanLimit? = none }
+  where need >= 1 and calm < stop
 
 // The sum of some speeds, and how many there are.
 pub data Total { sum: Int = 0, count: Int = 0 }
@@ -42,7 +46,10 @@ pub fn classify(
   if speed <= calm { :calm } else { :breezy }
 }
 
-// R5, by one zone's limits.
+// Whether the speeds' exact average is at least `mean`. No speeds have no average.
+pub fn Total.reaches(self, mean: Speed) -> Bool { @count > 0 and @sum >= mean * @count }
+
+// R5 for one round alone, by one zone's limits. It leaves out `sustained`.
 pub fn assess(outcome: Outcome, rating: Rating, max_age: Duration) -> SensorResult {
   // A sensor never passes as safe unless it answered, with a fresh reading below STOP.
   claim if result is not :unsafe(_) {

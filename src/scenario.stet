@@ -1,7 +1,7 @@
 // Reads a scenario file.
 import ./anemometers { Reading }
 import ./player { Scripts, Step }
-import ./rules { Rating }
+import ./rules { MeanLimit, Rating }
 import ./site { Config, Site, Zone }
 
 const max_number = 1_000_000_000
@@ -132,10 +132,13 @@ fn parse_zone(name: Str, fields: [Str]) -> Zone {
 fn parse_rating(zone: Str, fields: [Str]) -> (Text, Rating) {
   claim succeeds
     == (is_name(zone)
-      and fields.size == 3
+      and fields.size is 3 | 5
       and fields.all(is_number)
       and written(fields[1]) < written(fields[0])
-      and written(fields[2]) >= 1)
+      and written(fields[2]) >= 1
+      and (fields.size == 3
+        or (written(fields[1]) < written(fields[3]) < written(fields[0])
+          and written(fields[4]) >= 1)))
 
   // Each limit is the number that's written in its place.
   claim if succeeds {
@@ -145,9 +148,24 @@ fn parse_rating(zone: Str, fields: [Str]) -> (Text, Rating) {
       and result.1.need == written(fields[2])
   }
 
-  [stop, calm, need] = fields.map(parse_number) else fail Malformed {}
+  claim if succeeds {
+    match result.1.sustained {
+      some(limit) =>
+        fields.size == 5 and limit.mean == written(fields[3]) and limit.window == written(fields[4])
+      none => fields.size == 3
+    }
+  }
+
+  numbers = fields.map(parse_number)
+  [stop, calm, need, ..] = numbers else fail Malformed {}
   if need < 1 or calm >= stop { fail Malformed {} }
-  (parse_name(zone), Rating { stop, calm, need })
+  sustained: MeanLimit? = match numbers[3..] {
+    [] => none
+    [mean, window] if calm < mean < stop and window >= 1 => MeanLimit { mean, window }
+    else => fail Malformed {}
+  }
+
+  (parse_name(zone), Rating { stop, calm, need, sustained })
 }
 
 fn parse_step(field: Str) -> Step {

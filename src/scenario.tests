@@ -60,6 +60,12 @@ test "a rating may come before its zone, and its numbers may be at their limits"
   expect parsed.site.rating_of("b") == Rating { stop: 150, calm: 100, need: 2 }
 }
 
+test "MEAN and WINDOW may be at their limits" {
+  limit = MeanLimit { mean: each(81, 109), window: each(1, 1_000_000_000) }
+  parsed = parse("{config_line}{other_lines}rating a 110 80 1 {limit.mean} {limit.window}")
+  expect parsed.site.rating_of("a") == Rating { stop: 110, calm: 80, need: 1, sustained: limit }
+}
+
 test "a rating needs its numbers within their limits" {
   numbers = each(
     "",
@@ -72,6 +78,12 @@ test "a rating needs its numbers within their limits" {
     "110 80 one",
     "1000000001 80 1",
     "110 80 1000000001",
+    "110 80 0 90 3",
+    "110 80 1 80 3",
+    "110 80 1 110 3",
+    "110 80 1 90 0",
+    "110 80 1 90 1000000001",
+    "110 80 1 90 3 3",
   )
 
   expect parse("{config_line}{other_lines}rating a {numbers}") fails Malformed {}
