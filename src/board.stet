@@ -1,6 +1,6 @@
 // The state of every zone. Its methods return the lines to print.
 import ./polling { Outcomes }
-import ./rules { Rating, State, Streak }
+import ./rules { Rating, SensorResult, State, Streak }
 import ./site { Site, Zone }
 import ./weather { Weather, result_after }
 
@@ -145,11 +145,13 @@ pub fn Board.judge(edit self, round: Int, take outcomes: Outcomes) -> Text {
 
   @weather.record(outcomes)
   var lines = ""
+  var found = List<SensorResult>()  // It's reused, to save an allocation for each zone.
   for done, edit zone in @zones {
     invariant lines.bytes == range_list(0, done)
       .flat_map(index => announcement(round, (old @zones)[index], @zones[index].state, @weather))
 
-    found = zone.sensors.map(sensor => @weather.result_of(sensor, zone.rating))
+    found.clear()
+    for sensor in zone.sensors { found.push(@weather.result_of(sensor, zone.rating)) }
     (state, streak) = rules.advance(zone.state, zone.streak, found, zone.rating.need)
     if state != zone.state {
       lines.add(match state {

@@ -77,8 +77,9 @@ fn fresh_speed(outcome: Outcome, max_age: Duration) -> Speed? {
   if outcome is :answered(speed, age) and age <= max_age { speed } else { none }
 }
 
-// A sensor's result in the latest round, for a zone with this rating.
-pub fn Weather.result_of(self, sensor: Text, rating: Rating) -> SensorResult {
+// A sensor's result in the latest round, for a zone with this rating. It's inline because it's
+// the inner loop of judging a round.
+pub inline fn Weather.result_of(self, sensor: Text, rating: Rating) -> SensorResult {
   claim result_after(@history, sensor, rating, @max_age) == result
 
   outcome = @latest.get(sensor) else panic("each zoned sensor is polled")
