@@ -2,7 +2,7 @@
 import ./polling { Outcomes }
 import ./rules { Rating, SensorResult, State, Streak }
 import ./site { Site, Zone }
-import ./weather { Weather, result_after }
+import ./weather { Weather, is_sustained, result_after }
 
 // Zones, and each zone's sensors, are kept sorted, since that's how they're printed.
 pub type Board { zones: List<ZoneStatus>, weather: Weather }
@@ -15,6 +15,15 @@ pub type Board { zones: List<ZoneStatus>, weather: Weather }
     if zone.state is :open { is_safe(zone, @weather) }
   }
 
+  // Nobody is at work while one of the zone's sensors has a mean at or above the zone's MEAN.
+  claim every zone in @zones {
+    every sensor in zone.sensors {
+      if is_sustained(@weather.history, sensor, zone.rating, @weather.max_age) {
+        zone.state is :stopped
+      }
+    }
+  }
+
 type ZoneStatus {
   name: Text,
   sensors: List<Text>,
@@ -24,6 +33,12 @@ type ZoneStatus {
 }
 
 pub spec fn Board.rounds_judged(self) -> Int { @weather.history.size }
+
+// R12: each zone has its own limits, and the site's MAXAGE.
+pub spec fn Board.has_limits_of(self, watched: Site) -> Bool {
+  @weather.max_age == watched.config.max_age
+    and every zone in @zones { zone.rating == watched.rating_of(zone.name) }
+}
 
 pub spec fn Board.is_all_stopped(self) -> Bool {
   every zone in @zones { zone.state is :stopped }
@@ -95,8 +110,7 @@ pub fn Board.new(watched: Site) -> Board {
     any zone in watched.zones { stands_for(status, zone) }
   }
 
-  claim result.weather.max_age == watched.config.max_age
-  claim every zone in result.zones { zone.rating == watched.rating_of(zone.name) }
+  claim result.has_limits_of(watched)
   claim every zone in result.zones { zone.state is :stopped and zone.streak == 0 }
 
   claim every index in 1..result.zones.size {

@@ -11,6 +11,7 @@ pub fn watch(watched: Site, report: fn(Text), should_stop: fn() -> Bool) {
   // The zones, the sensors and the limits are the scenario's own.
   claim before Board.new(listed) { listed == watched }
   claim before polling.poll(polled, _) { polled == watched.zoned_sensors() }
+  claim before Board.judge(judging, _, _) { judging.has_limits_of(watched) }
 
   // Round K is judged by the Kth poll's outcomes, on a board that has seen every round before it.
   claim before Board.judge(judging, number, judged) {

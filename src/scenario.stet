@@ -47,6 +47,9 @@ pub fn parse(contents: [u8]) -> Scenario {
   var ratings = Map<Text, Rating>()
   for line in text.lines() {
     invariant configs.size == parse_config.calls.size
+    invariant every name, rating in ratings {
+      any parse_rating(_, _) returned parsed { parsed.0 == name and parsed.1 == rating }
+    }
 
     fields = line.split(' ').filter(field => not field.is_empty())
     match fields {

@@ -3,7 +3,7 @@
 import ./polling { Outcomes }
 import ./rules { Outcome, Rating, SensorResult, Speed }
 import ./site { Site }
-import ./speed_log { SpeedLog }
+import ./speed_log { SpeedLog, count_of, sum_of }
 
 pub type Weather {
   pub readonly max_age: Duration,
@@ -13,9 +13,16 @@ pub type Weather {
 }
   claim if @history.last() is some(round) { identical(@latest, round) } else { @latest.is_empty() }
 
+  // A log has every fresh speed that its own sensor gave, and nothing else.
+  claim every sensor, log in @logs { log.speeds == speeds_in(@history, sensor, @max_age) }
+
 // The speed that a sensor gave in a round, unless it was missing, late or stale.
 spec fn speed_in(round: Outcomes, sensor: Text, max_age: Duration) -> Speed? {
   if round.get(sensor) is some(:answered(speed, age)) and age <= max_age { speed } else { none }
+}
+
+spec fn speeds_in(history: [Outcomes], sensor: Text, max_age: Duration) -> [Speed?] {
+  history.map(round => speed_in(round, sensor, max_age))
 }
 
 // R13: whether the sensor's mean is at or above the limit, in the last of these rounds.
@@ -26,9 +33,8 @@ pub spec fn is_sustained(
   max_age: Duration,
 ) -> Bool {
   limit = rating.sustained else return false
-  window = history[max(history.size - limit.window, 0)..]
-  count = window.count(round => speed_in(round, sensor, max_age) is not none)
-  count > 0 and window.sum(round => speed_in(round, sensor, max_age) else 0) >= limit.mean * count
+  window = speeds_in(history, sensor, max_age)[max(history.size - limit.window, 0)..]
+  count_of(window) > 0 and sum_of(window) >= limit.mean * count_of(window)
 }
 
 // R5: a sensor's result in the last of these rounds, if it was polled.
@@ -68,7 +74,16 @@ pub fn Weather.new(watched: Site) -> Weather {
 pub fn Weather.record(edit self, take outcomes: Outcomes) {
   claim identical(@history, old @history + [old outcomes]) and @max_age == old @max_age
 
-  for sensor, edit log in @logs { log.record(fresh_speed(outcomes[sensor], @max_age)) }
+  for sensor, edit log in @logs {
+    invariant every name, other in @logs {
+      other.speeds
+        == speeds_in(if _rest.has(name) { @history } else { @history + [outcomes] }, name, @max_age)
+    }
+
+    log.record(fresh_speed(outcomes[sensor], @max_age))
+    prove log.speeds == speeds_in(@history + [outcomes], sensor, @max_age)
+  }
+
   @history = proof_only(@history + [outcomes])
   @latest = outcomes
 }
