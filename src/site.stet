@@ -22,8 +22,10 @@ pub data Site {
 pub fn Site.rating_of(self, zone: Str) -> Rating {
   claim match @ratings.get(zone) {
     some(own) => result == own
-    none =>
-      result.stop == @config.stop and result.calm == @config.calm and result.need == @config.need
+    none => result.stop == @config.stop
+      and result.calm == @config.calm
+      and result.need == @config.need
+      and result.sustained is none
   }
 
   @ratings.get(zone) else Rating { stop: @config.stop, calm: @config.calm, need: @config.need }
