@@ -14,3 +14,14 @@ awk 'BEGIN {
 "$PROGRAM" site.txt > out
 test "$(grep -c '^1 CLEAR z' out)" = 100000
 test "$(grep -c '^END z[0-9]* open$' out)" = 100000
+
+# Each zone now gets a huge window of its own, and every other one is too strict to clear.
+awk 'BEGIN {
+  for (i = 0; i < 100000; i++) {
+    print "rating z" i, (i % 2 ? "150 9 1 10" : "150 10 1 11"), 1000000000 - i
+  }
+}' >> site.txt
+
+"$PROGRAM" site.txt > out
+test "$(grep -c '^END z[0-9]*[02468] open$' out)" = 50000
+test "$(grep -c '^END z[0-9]*[13579] stopped$' out)" = 50000
