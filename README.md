@@ -17,6 +17,33 @@ That prints:
 
 To use real devices, provide the port in src/anemometers.stet in place of src/player.stet.
 
+## A zone's own rating
+    rating ZONE STOP CALM NEED
+    rating ZONE STOP CALM NEED MEAN WINDOW
+
+A rating replaces the config's STOP, CALM and NEED for one zone. With MEAN and WINDOW, the zone also
+stops when a sensor's mean speed over the last WINDOW rounds reaches MEAN. A ten-minute mean at a
+PERIOD of 100 is a WINDOW of 6000. Here, sheeted scaffold and bare tube share one anemometer:
+
+    cat > tmp/rated.txt <<END
+    config 5 300 150 100 1 5000
+    zone bare mast
+    zone sheet mast
+    rating sheet 110 80 2 100 2
+    sensor mast 0:80:0 0:80:0 0:105:0 0:105:0 0:120:0
+    END
+    tmp/windwatch tmp/rated.txt
+
+That prints:
+
+    0 STOP bare startup
+    0 STOP sheet startup
+    1 CLEAR bare
+    2 CLEAR sheet
+    4 STOP sheet mast=sustained
+    END bare open
+    END sheet stopped
+
 ## If you act on the output
 **A CLEAR stands only while the monitor is running.** Output can be cut off, and a program can be
 killed. **If the output ends without all of its END lines, take every zone as stopped.**
@@ -36,10 +63,13 @@ The proofs cover calls that return. They don't rule out a panic or a hang.
 - A `config` line's fields are accepted exactly when they're six numbers within the limits, and each
   limit is the number in its place. A `zone` line's are accepted exactly when they're a name and one
   or more distinct sensor names, and the zone keeps them all.
+- A `rating` line's are accepted exactly when they're a name and three or five numbers within the
+  limits, and each limit is the number in its place.
 - An accepted scenario has one config and at least one zone. Its zones have distinct names, and their
-  sensors are declared.
+  sensors are declared. Each rating is kept under its own zone, which is declared and has no other.
 - Nothing is polled or written to standard output until the whole file has been accepted.
-- That scenario's zones, STOP, CALM, MAXAGE and NEED are the ones that the rules get.
+- That scenario's zones and MAXAGE are the ones that the rules get. Each zone is judged by its own
+  rating, or by the config's STOP, CALM and NEED if it has none.
 
 Reading the file, splitting it into lines and fields, reading the `sensor` lines, and that a valid
 file is accepted, are only tested.
@@ -47,11 +77,13 @@ file is accepted, are only tested.
 **A round**
 - Each zoned sensor is polled once, and no other is. It's called a second time only after a failure,
   and never a third. Its result is filed under its own name.
-- A reading is calm exactly when it's no older than MAXAGE and no faster than CALM (P1). It's stale,
-  wind or breezy exactly as R5 says.
-- A sensor passes as safe only if it really answered, with a fresh reading below STOP, and the clock
-  was then short of the deadline. A call's reply is kept if the clock is short of the deadline when
-  the program looks at it.
+- Taken alone, a reading is calm exactly when it's no older than MAXAGE and no faster than CALM (P1).
+  A sensor's result for a zone, `sustained` included, is exactly what R5 says.
+- A mean is the exact average of that sensor's fresh speeds in the zone's window (R13). A missing,
+  late or stale reading never enters it.
+- A sensor passes as safe only if it really answered, with a fresh reading below the zone's STOP, and
+  the clock was then short of the deadline. A call's reply is kept if the clock is short of the
+  deadline when the program looks at it.
 
 When a round starts, what its deadline is, that calls overlap and are cancelled on time, and that a
 reply is looked at as soon as it comes, are only tested.
@@ -62,6 +94,7 @@ reply is looked at as soon as it comes, are only tested.
 - Every zone starts stopped. In each round that's judged, a stopped zone opens exactly when its own
   sensors have all been calm for the last NEED rounds, and an open one stays open exactly when
   they're all safe. Round K is judged by the Kth poll's results.
+- No zone is open after a round in which one of its sensors has a mean at or above the zone's MEAN.
 - A round's lines announce every change and nothing else. A stop names each of the zone's unsafe
   sensors with its reason. Zones and causes are in sorted order.
 - A run that ends before all its rounds are judged leaves no zone open. The shutdown step has a line
@@ -73,12 +106,14 @@ output.
 
 ## What's checked at run time
 The program panics if a zone's sensor has no result, if an undeclared sensor is called, if the load
-is canceled, or if a line of output has no LF or can't be queued. Only a bug could cause one of those.
+is canceled, if a line of output has no LF or can't be queued, or if a sensor's speeds weren't kept for
+as long as a zone's window. Only a bug could cause one of those.
 
 ## What's only tested
 - The jobs named above, the player, and the messages and exit codes. Drawn scenarios, each with its
-  own limits, zones and sensors, are compared with a model of the spec (src/model.tests), for their
-  output and for when each round is judged.
+  own limits, zones, ratings and sensors, are compared with a model of the spec (src/model.tests), for
+  their output and for when each round is judged.
+- Adding, changing or removing one zone's rating changes no other zone's lines.
 - The order of answers doesn't change the output (P4), and a silent sensor holds nothing up (P5).
 - A signal leads to the shutdown step, and to an exit within a second (P6). Signals are sent in any
   round of a drawn scenario, during a retry, at a round's last answer or deadline, twice, during a
@@ -94,7 +129,10 @@ P5 and P6 hold as far as the machine keeps up. No scenario is refused or warned 
 and calls that an overloaded machine makes late get `timeout`. These are the measured limits:
 - With a PERIOD of 100, 10,000 sensors kept their times. With 30,000, a sensor that should have
   answered in 50 ms sometimes got `timeout`, even if all the others were silent.
+- 10,000 sensors also kept their times for 600 rounds with a WINDOW of about a billion each. A mean
+  costs 16 bytes for each round in the sensor's longest window that has been run, however many zones
+  share the sensor.
 - With 100,000 zones and as many sensors, a one-round run took 0.4 s and 170 MB, and a signal ended
   the program in about 0.2 s. With 300,000, it ended within 0.5 s.
 - With a million of each, a run took 3 s and 1.6 GB, and a signal during a round took 1.3 to 2.6 s,
-  which is past P6's second.
+  which is past P6's second. With a MEAN for every zone, the run took 4 s and 2 GB.
