@@ -1,7 +1,10 @@
 # Notes
 
 ## Open questions
-None.
+- Should a pause that reaches the deadline hold up the sensor's call in the next round? The ticket
+  that added `pause` doesn't say. As built, it doesn't (R14): the sensor gets `timeout` at the
+  deadline, no retry is made, and the next round calls it on schedule. That call isn't a retry, so it
+  can come sooner than MS after the failure, as it can after a second failure.
 
 ## Rules that must always hold
 Each holds for each zone by that zone's own limits: its rating's, or the config's if it has none.
@@ -22,6 +25,9 @@ Each holds for each zone by that zone's own limits: its rating's, or the config'
 10. No zone is open after a round in which one of its sensors has a mean at or above that zone's MEAN.
 11. A missing, late or stale reading never enters a mean.
 12. Adding, changing or removing one zone's valid rating never changes another zone's lines.
+13. A retry is never made sooner than the pause's MS after the failure that it follows.
+14. A scenario with no `pause` line, or with `pause 0`, gives the same lines at the same times as if
+    every retry were immediate.
 
 ## Other rules
 - Fields may have several spaces between or around them, and a line of only spaces is blank.
@@ -38,3 +44,5 @@ Each holds for each zone by that zone's own limits: its rating's, or the config'
   A terminal, a socket or a full disk may be left with part of a line.
 - If the machine stalls, the schedule doesn't move. A round whose deadline has already passed still
   calls each sensor once, and every result is `timeout`.
+- A pause is counted from when the monitor sees the failure. If a stall carries the pause to the
+  deadline, the result is `timeout`, and no retry is made.
