@@ -33,6 +33,8 @@ test "a malformed scenario is reported" with scenarios {
     "config 1 300 150 100 1 5000\nzone a s\nsensor s 0:10:0\nrating s 110 80 1\n",
     "config 1 300 150 100 1 5000\nrating a 110 80 1\nzone a s\nsensor s 0:10:0\nrating a 110 80 1\n",
     "config 1 300 150 100 1 5000\nzone a s\nsensor s 0:10:0\nrating a 110 80 1 110 3\n",
+    "config 1 1000 150 100 1 5000\npause 0\nzone a s\nsensor s 0:50:0\npause 0\n",
+    "config 1 1000 150 100 1 5000\npause 100 200\nzone a s\nsensor s 0:50:0\n",
   )
 
   with_scenario(contents, () => {

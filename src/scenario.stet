@@ -44,7 +44,7 @@ pub fn parse(contents: [u8]) -> Scenario {
 
   text = contents.utf8() else fail Malformed {}
   var configs = List<Config>(), zones = List<Zone>(), steps = Map<Text, Deque<Step>>()
-  var ratings = Map<Text, Rating>()
+  var ratings = Map<Text, Rating>(), pause: Duration? = none
   for line in text.lines() {
     invariant configs.size == parse_config.calls.size
     invariant every name, rating in ratings {
@@ -61,6 +61,10 @@ pub fn parse(contents: [u8]) -> Scenario {
         if ratings.has(zone) { fail Malformed {} }
         ratings.put(zone, rating)
       }
+      ["pause", ..] => {
+        if pause is not none { fail Malformed {} }
+        pause = parse_pause(fields[1..])
+      }
       ["sensor", name, ..] => {
         if steps.has(name) { fail Malformed {} }
         steps.put(parse_name(name), Deque.of(fields[2..].map(parse_step)))
@@ -75,7 +79,10 @@ pub fn parse(contents: [u8]) -> Scenario {
   if not ratings.all((zone, _) => zone_names.has(zone)) { fail Malformed {} }
   if not zones.all(zone => zone.sensors.all(sensor => steps.has(sensor))) { fail Malformed {} }
   if zones.is_empty() { fail Malformed {} }
-  Scenario { site: Site { config, zones, ratings }, scripts: Scripts { steps } }
+  Scenario {
+    site: Site { config, zones, ratings, pause: pause else 0s },
+    scripts: Scripts { steps },
+  }
 }
 
 spec fn written(field: Str) -> Int { value_of_digits(field, 10) }
@@ -169,6 +176,11 @@ fn parse_rating(zone: Str, fields: [Str]) -> (Text, Rating) {
   }
 
   (parse_name(zone), Rating { stop, calm, need, sustained })
+}
+
+fn parse_pause(fields: [Str]) -> Duration {
+  [ms] = fields else fail Malformed {}
+  parse_duration(ms)
 }
 
 fn parse_step(field: Str) -> Step {

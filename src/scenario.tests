@@ -89,6 +89,26 @@ test "a rating needs its numbers within their limits" {
   expect parse("{config_line}{other_lines}rating a {numbers}") fails Malformed {}
 }
 
+test "a pause may come first or last, and be at its limits" {
+  ms = each(0, 300, 1_000_000_000)
+  expect parse("pause {ms}\n{config_line}{other_lines}").site.pause == ms * 1ms
+  expect parse("{config_line}{other_lines}pause {ms}").site.pause == ms * 1ms
+}
+
+test "P8: no pause line is the same as a pause of 0" {
+  expect parse(config_line + other_lines) == parse("{config_line}pause 0\n{other_lines}")
+}
+
+test "a pause needs one number within its limits" {
+  numbers = each("", "100 200", "-1", "+1", "1.5", "300ms", "1000000001", "99999999999999999999")
+  expect parse("{config_line}{other_lines}pause {numbers}") fails Malformed {}
+}
+
+test "a second pause is refused, even if it's the same or 0" {
+  text = "pause {each(0, 300)}\n{config_line}{other_lines}pause {each(0, 300)}"
+  expect parse(text) fails Malformed {}
+}
+
 test "a scenario needs a config and a zone" {
   expect parse("") fails Malformed {}
   expect parse(other_lines) fails Malformed {}
@@ -183,6 +203,7 @@ test "one bad line spoils a drawn scenario, wherever it stands" (seed: u32) {
     "sensor new {"silent ".repeat(rng.below(100))}0:0",
     "rating ghost 2 1 1",
     "rating {zone} 2 1 1\nrating {zone} 3 1 1",
+    "pause 0\npause 1",
     "{zone}",
   ]
 

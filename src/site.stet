@@ -16,6 +16,7 @@ pub data Site {
   config: Config,
   zones: List<Zone>,
   ratings: Map<Text, Rating> = Map(),  // by the zone's name
+  pause: Duration = 0s,                // between a failed call and its retry
 }
 
 // R12: a zone's own rating, or else the config's limits.
