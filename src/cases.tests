@@ -1,5 +1,5 @@
-// Draws scenarios, each with its own limits, zones, ratings and sensors. Their readings and delays
-// lean toward those limits, and some are calm for long enough to reach a large NEED.
+// Draws scenarios, each with its own limits, zones, ratings, pause and sensors. Their readings and
+// delays lean toward those limits, and some are calm for long enough to reach a large NEED.
 import random { Rng }
 import ./model { Case, Limits, Rating, Step }
 
@@ -85,6 +85,19 @@ pub fn draw_rating(edit rng: Rng, limits: Limits) -> Rating {
   Rating { stop, calm, need: draw_round_count(edit rng, limits.rounds), mean_and_window }
 }
 
+// It's often just short enough, or just too long, for a retry after one of the steps' failures.
+fn draw_pause(edit rng: Rng, period: Int) -> Int? {
+  time_left = period - (period - 1) / between(edit rng, 1, 3)
+  match rng.below(8) {
+    0 => 0
+    1 => between(edit rng, 1, period / 3)
+    2 => between(edit rng, time_left - 1, time_left)
+    3 => between(edit rng, period - 1, period)
+    4 => at_least(edit rng, 1)
+    else => none
+  }
+}
+
 pub fn draw(edit rng: Rng) -> Case {
   limits = draw_limits(edit rng)
   sensors = some_of(edit rng, names)
@@ -99,7 +112,7 @@ pub fn draw(edit rng: Rng) -> Case {
   percent_rated = [0, 50, 80][rng.below(3)]
   rated = zones.keys().filter(_ => rng.below(100) < percent_rated)
   ratings = Map.of(rated, zone => (zone, draw_rating(edit rng, limits)))
-  Case { limits, zones, steps, ratings }
+  Case { limits, zones, steps, ratings, pause: draw_pause(edit rng, limits.period) }
 }
 
 // A case in which every zone has a MEAN. Its speeds are so few that means often cross it, meet it
@@ -107,7 +120,7 @@ pub fn draw(edit rng: Rng) -> Case {
 pub fn draw_long_blow(edit rng: Rng) -> Case {
   limits = Limits { rounds: 40, period: 100, stop: 7, calm: 2, need: 1, max_age: 5 }
   sensors = some_of(edit rng, names[..3])
-  var case = Case { limits, zones: Map(), steps: Map() }
+  var case = Case { limits, zones: Map(), steps: Map(), pause: draw_pause(edit rng, limits.period) }
   for zone in some_of(edit rng, names) {
     case.zones[zone] = some_of(edit rng, sensors)
     mean_and_window = (between(edit rng, 3, 4), draw_round_count(edit rng, 8))

@@ -10,6 +10,7 @@ pub data Case {
   zones: Map<Text, List<Text>>,
   steps: Map<Text, List<Step>>,
   ratings: Map<Text, Rating> = Map(),
+  pause: Int? = none,
 }
 
 // What a sensor gave in one round.
@@ -27,6 +28,7 @@ fn field(step: Step) -> Text {
 pub fn Case.file(self) -> Text {
   Limits { rounds, period, stop, calm, need, max_age } = @limits
   var text = "config {rounds} {period} {stop} {calm} {need} {max_age}\n"
+  if @pause is some(ms) { text.add("pause {ms}\n") }
   for zone, sensors in @zones { text.add("zone {zone} {sensors.join(" ")}\n") }
   for sensor, steps in @steps { text.add("sensor {sensor} {steps.map(field).join(" ")}\n") }
   for zone, rating in @ratings {
@@ -39,10 +41,12 @@ pub fn Case.file(self) -> Text {
 }
 
 // Spends a sensor's steps for one round, and returns its sample and how long that took.
-fn next_sample(edit steps: List<Step>, limits: Limits) -> (Sample, Int) {
+fn next_sample(edit steps: List<Step>, limits: Limits, pause: Int) -> (Sample, Int) {
   timeout: (Sample, Int) = (:missing("timeout"), limits.period)
   var elapsed = 0
-  for _ in 0..2 {
+  for wait in [0, pause] {
+    elapsed += wait
+    if elapsed >= limits.period { return timeout }
     if steps.is_empty() { return timeout }
     match steps.remove(0) {
       :silent => return timeout
@@ -71,7 +75,7 @@ pub fn Case.rounds(self) -> List<Round> {
     start = index * @limits.period
     var round = Round { start, judged_at: start, samples: Map() }
     for sensor in zoned {
-      (found, took) = next_sample(edit steps[sensor], @limits)
+      (found, took) = next_sample(edit steps[sensor], @limits, @pause else 0)
       round.samples[sensor] = found
       round.judged_at = max(round.judged_at, start + took)
     }

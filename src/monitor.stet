@@ -1,7 +1,7 @@
 // Runs the rounds on their schedule.
 import ./board { Board }
 import ./polling { Outcomes }
-import ./site { Config, Site }
+import ./site { Site }
 import ./timing
 
 // Passes each group of output lines to `report`. If it's canceled, it discards the round that's
@@ -10,7 +10,7 @@ import ./timing
 pub fn watch(watched: Site, report: fn(Text), should_stop: fn() -> Bool) {
   // The zones, the sensors and the limits are the scenario's own.
   claim before Board.new(listed) { listed == watched }
-  claim before polling.poll(polled, _) { polled == watched.zoned_sensors() }
+  claim before polling.poll(polled, _, _) { polled == watched.zoned_sensors() }
   claim before Board.judge(judging, _, _) { judging.has_limits_of(watched) }
 
   // Round K is judged by the Kth poll's outcomes, on a board that has seen every round before it.
@@ -35,7 +35,7 @@ pub fn watch(watched: Site, report: fn(Text), should_stop: fn() -> Bool) {
   // Each start is worked out from the last, and not from the clock, so that delays don't add up.
   var start = Clock.monotonic()
   for round in 1..=config.rounds {
-    if run_round(sensors, config, start) is some(outcomes) and not should_stop() {
+    if run_round(sensors, watched, start) is some(outcomes) and not should_stop() {
       report(zones.judge(round, outcomes))
     } else {
       report(zones.shut_down(round))
@@ -49,7 +49,7 @@ pub fn watch(watched: Site, report: fn(Text), should_stop: fn() -> Bool) {
 }
 
 // Waits for the round's start and polls the sensors. Returns none if it's canceled meanwhile.
-fn run_round(sensors: [Text], config: Config, start: MonotonicTime) -> Outcomes? {
+fn run_round(sensors: [Text], watched: Site, start: MonotonicTime) -> Outcomes? {
   if timing.sleep_until(start) is not :woke { return none }
-  polling.poll(sensors, deadline: start + config.period)
+  polling.poll(sensors, deadline: start + watched.config.period, pause: watched.pause)
 }

@@ -1,4 +1,4 @@
-// One round's calls: all at once, each with one retry, under one deadline.
+// One round's calls: all at once, each with one retry after a pause, under one deadline.
 import tasks
 import ./anemometers { Anemometers }
 import ./rules { Outcome }
@@ -8,25 +8,25 @@ import ./timing
 pub type Outcomes = Map<Text, Outcome>
 
 // Returns as soon as every sensor has an outcome, or with none if the caller is canceled.
-pub fn poll(sensors: [Text], deadline: MonotonicTime) -> Outcomes? {
+pub fn poll(sensors: [Text], deadline: MonotonicTime, pause: Duration) -> Outcomes? {
   // R2: each sensor is polled once, and its outcome is filed under its own name.
   claim if result is not none { poll_sensor.calls.size == sensors.size }
   claim if result is some(outcomes) {
     every sensor in sensors {
-      any poll_sensor(polled, _) returned found {
+      any poll_sensor(polled, _, _) returned found {
         polled == sensor and outcomes.get(sensor) == found
       }
     }
   }
 
   found = tasks.cancel_when(
-    () => tasks.map(sensors, sensor => poll_sensor(sensor, deadline)),
+    () => tasks.map(sensors, sensor => poll_sensor(sensor, deadline, pause)),
     () => wake_at(deadline),
   )
 
   // The outcomes come back in the sensors' order, whichever task ends first.
   prove every index, sensor in sensors {
-    any poll_sensor(polled, _) returned its_outcome {
+    any poll_sensor(polled, _, _) returned its_outcome {
       polled == sensor and its_outcome == found[index]
     }
   }
@@ -45,7 +45,7 @@ fn wake_at(deadline: MonotonicTime) {
   _ = timing.sleep_until(deadline + forever)
 }
 
-fn poll_sensor(sensor: Str, deadline: MonotonicTime) -> Outcome {
+fn poll_sensor(sensor: Str, deadline: MonotonicTime, pause: Duration) -> Outcome {
   // R3: it calls only this sensor, and a second time only after a failure.
   claim before Anemometers.read(called) { called == sensor }
   claim 1 <= Anemometers.read.calls.size <= 2
@@ -74,12 +74,29 @@ fn poll_sensor(sensor: Str, deadline: MonotonicTime) -> Outcome {
   }
 
   var reply = read_before(sensor, deadline)
-  if reply is :failed | :malformed { reply = read_before(sensor, deadline) }
+  if reply is :failed | :malformed {
+    if pause > 0s and not wait_out(pause, deadline) { return :timeout }
+    reply = read_before(sensor, deadline)
+  }
+
   match reply {
     :answered(reading) => :answered(reading.speed, reading.age)
     :failed | :malformed => :failed
     :timed_out | :canceled => :timeout
   }
+}
+
+// Returns whether the whole pause passed before the deadline. It gives up at the deadline, or if
+// it's canceled.
+fn wait_out(pause: Duration, deadline: MonotonicTime) -> Bool {
+  var now = read_clock()
+  end = min(now + pause, deadline)
+  while now < end {
+    if timing.sleep_until(end) is not :woke { return false }
+    now = read_clock()
+  }
+
+  now < deadline
 }
 
 fn read_before(sensor: Str, deadline: MonotonicTime) -> Anemometers.read {

@@ -5,7 +5,7 @@ import ./scenario
 data Round { outcomes: List<Outcome>, took: Duration }
 
 // Polls one sensor for each script, in consecutive rounds that have these times to their deadlines.
-fn play(scripts: [Str], time_limits: [Duration]) -> List<Round> {
+fn play(scripts: [Str], time_limits: [Duration], pause: Duration = 0s) -> List<Round> {
   sim.set_max_delay(0ms)
   sensors = List.filled_by(scripts.size, index => "s{index}")
   var text = "config 1 600 150 100 1 5000\nzone a {sensors.join(" ")}\n"
@@ -14,7 +14,7 @@ fn play(scripts: [Str], time_limits: [Duration]) -> List<Round> {
   with Playlist = copy parsed.scripts, Anemometers = Player {} {
     time_limits.map(limit => {
       start = Clock.monotonic()
-      outcomes = poll(sensors, start + limit) else panic("nothing cancels it")
+      outcomes = poll(sensors, start + limit, pause) else panic("nothing cancels it")
       Round { outcomes: outcomes.values(), took: Clock.monotonic() - start }
     })
   }
@@ -56,6 +56,41 @@ test "a round that starts past its deadline spends a step, and doesn't count the
   rounds = play(["0:10:0 0:200:0"], [-1s, 600ms])
   expect rounds[0].outcomes == [:timeout]
   expect rounds[1].outcomes == [:answered(200, 0ms)]
+}
+
+fn poll_with_pause(steps: Str, pause: Duration) -> (Outcome, Duration) {
+  round = play([steps], [600ms], pause)[0]
+  (round.outcomes[0], round.took)
+}
+
+test poll_with_pause {
+  "100:fail 100:50:7", 300ms      => (:answered(50, 7ms), 500ms)
+  "100:fail 0:50:0", 1ms          => (:answered(50, 0ms), 101ms)
+  "299:fail 0:50:0", 300ms        => (:answered(50, 0ms), 599ms)
+  "300:fail 0:50:0", 300ms        => (:timeout, 600ms)
+  "100:fail 200:50:0", 300ms      => (:timeout, 600ms)
+  "0:fail 0:50:0", 200h           => (:timeout, 600ms)
+  "50:fail 50:fail 0:50:0", 100ms => (:failed, 200ms)
+  "0:50:5001 0:50:0", 300ms       => (:answered(50, 5001ms), 0ms)
+  "600:fail 0:50:0", 300ms        => (:timeout, 600ms)
+}
+
+test "each sensor's pause is its own" {
+  scripts = ["0:fail 290:10:0", "100:fail 150:20:0", "200:fail 0:30:0", "550:40:0"]
+  outcomes: List<Outcome> = [
+    :answered(10, 0ms),
+    :answered(20, 0ms),
+    :answered(30, 0ms),
+    :answered(40, 0ms),
+  ]
+  expect play(scripts, [600ms], pause: 300ms) == [Round { outcomes, took: 590ms }]
+}
+
+test "a pause that reaches the deadline leaves the retry's step for the next round" {
+  expect play(["200:fail 0:10:0 0:200:0"], [600ms, 600ms], pause: each(400ms, 401ms, 200h)) == [
+    Round { outcomes: [:timeout], took: 600ms },
+    Round { outcomes: [:answered(10, 0ms)], took: 0ms },
+  ]
 }
 
 // Simulated time limits never overrun, so only slow/punctual.py can show the harm of this.
