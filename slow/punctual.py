@@ -8,20 +8,22 @@ from concurrent.futures import ThreadPoolExecutor
 
 TOLERANCE = 0.01
 
-# ROUNDS, the sensor's steps, the lines after the startup line, and when the first is due.
+# ROUNDS, the pause, the sensor's steps, the lines after the startup line, and when the first is due.
 CASES = [
-    (1, "59980:0:0", "1 CLEAR a\nEND a open\n", 59.98),
-    (1, "59980:fail 0:0:0", "1 CLEAR a\nEND a open\n", 59.98),
-    (2, "0:120:0 0:0:0", "2 CLEAR a\nEND a open\n", 60),
-    (1, "silent", "END a stopped\n", 60),
+    (1, 0, "59980:0:0", "1 CLEAR a\nEND a open\n", 59.98),
+    (1, 0, "59980:fail 0:0:0", "1 CLEAR a\nEND a open\n", 59.98),
+    (2, 0, "0:120:0 0:0:0", "2 CLEAR a\nEND a open\n", 60),
+    (1, 0, "silent", "END a stopped\n", 60),
+    (1, 59980, "0:fail 0:0:0", "1 CLEAR a\nEND a open\n", 59.98),
+    (1, 1000000000, "0:fail 0:0:0", "END a stopped\n", 60),
 ]
 
 
 def check(position, case):
-    rounds, steps, expected, due = case
+    rounds, pause, steps, expected, due = case
     time.sleep(0.3 * position)  # Otherwise one run's timer could wake another run on time.
     with tempfile.NamedTemporaryFile("w") as file:
-        file.write(f"config {rounds} 60000 150 100 1 0\nzone a s\nsensor s {steps}\n")
+        file.write(f"config {rounds} 60000 150 100 1 0\npause {pause}\nzone a s\nsensor s {steps}\n")
         file.flush()
         command = [os.environ["PROGRAM"], file.name]
         with subprocess.Popen(command, stdout=subprocess.PIPE, text=True) as process:

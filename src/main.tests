@@ -483,6 +483,12 @@ test "P6: signals during a retry discard the round, even the last" with scenario
   expect output_with_signals(contents, each(12s, 13s, 14_999ms), signals) == round_2_discarded
 }
 
+test "P6: signals during a pause discard the round, even the last" with scenarios {
+  contents = "pause {each(3000, 1_000_000_000)}\n{scenario_with_retry(each(2, 9), "0:0:0")}"
+  signals = signal_runs[each(0..signal_runs.size)]
+  expect output_with_signals(contents, each(12s, 13s, 14_999ms), signals) == round_2_discarded
+}
+
 test "P6: a round that ends just as a signal is sent is judged or discarded whole" with scenarios {
   (retry, end, stop_line) = each(
     ("3000:0:0", 15s, "3 STOP a shutdown"),

@@ -93,6 +93,25 @@ test "a pause that reaches the deadline leaves the retry's step for the next rou
   ]
 }
 
+// Every wait that takes any time at all runs this much over, as if the machine had stalled.
+data StallingTimer { stall: Duration }
+
+StallingTimer is Timer {
+  forward block_core
+
+  fn sleep(self, time: Duration) -> Timer.sleep {
+    Timer.sleep(if time > 0s { time + @stall } else { time })
+  }
+}
+
+test "no retry is made if a stall carries the pause to the deadline" {
+  rounds = with Timer = StallingTimer { stall: each(590ms, 5s) } {
+    play(["0:fail 0:10:0 0:200:0"], [600ms, 600ms], pause: 10ms)
+  }
+
+  expect rounds.flat_map(round => round.outcomes) == [:timeout, :answered(10, 0ms)]
+}
+
 // Simulated time limits never overrun, so only slow/punctual.py can show the harm of this.
 test "a round wakes shortly before its deadline, even if every sensor is silent" {
   _ = play(["silent"], [1m])

@@ -25,3 +25,8 @@ awk 'BEGIN {
 "$PROGRAM" site.txt > out
 test "$(grep -c '^END z[0-9]*[02468] open$' out)" = 50000
 test "$(grep -c '^END z[0-9]*[13579] stopped$' out)" = 50000
+
+# Every sensor now pauses before its retry. Unless the pauses overlap, they won't fit in the round.
+echo 'pause 500' >> site.txt
+"$PROGRAM" site.txt > paused
+cmp out paused

@@ -45,6 +45,24 @@ def signal_stops_zones(number, inherited):
         assert process.stdout.read() == "2 STOP a shutdown\nEND a stopped\n"
 
 
+def retry_waits_for_pause():
+    scenario = ["config 1 60000 150 100 1 0", "pause 300", "zone a s", "sensor s 100:fail 100:10:0"]
+    began = time.monotonic()
+    with running(scenario) as process:
+        expect_lines(process, "0 STOP a startup", "1 CLEAR a")
+        assert time.monotonic() - began >= 0.5, "the retry came too soon"
+
+
+def signal_cuts_pause_short(number):
+    scenario = ["config 1 60000 150 100 1 0", "pause 30000", "zone a s", "sensor s 0:fail 0:10:0"]
+    with running(scenario) as process:
+        expect_lines(process, "0 STOP a startup")
+        time.sleep(0.1)
+        process.send_signal(number)
+        assert process.wait(1) == 0
+        assert process.stdout.read() == "END a stopped\n"
+
+
 def signal_during_load_ends_program(number, inherited):
     """FILE is a named pipe, so the load lasts for as long as this holds it open."""
     with running_on("pipe", preexec_fn=lambda: signal.signal(number, inherited)) as process:
@@ -273,7 +291,9 @@ for number, stall in itertools.product([signal.SIGTERM, signal.SIGHUP], [1, 1.5]
 for pair in itertools.product(STOP_SIGNALS, repeat=2):
     more_signals_change_nothing(*pair)
 slow_reader_delays_no_round()
+retry_waits_for_pause()
 for number in STOP_SIGNALS:
+    signal_cuts_pause_short(number)
     signal_after_last_round_changes_no_line(number)
     stuck_reader_delays_no_exit(number, rounds=1)
     stuck_reader_delays_no_exit(number, rounds=9)
