@@ -8,9 +8,10 @@ import ./timing
 // under way and stops every zone. It does the same if `should_stop` says so, which it asks just
 // before it judges a round.
 pub fn watch(watched: Site, report: fn(Text), should_stop: fn() -> Bool) {
-  // The zones, the sensors and the limits are the scenario's own.
+  // The zones, the sensors, the pause and the limits are the scenario's own.
   claim before Board.new(listed) { listed == watched }
   claim before polling.poll(polled, _, _) { polled == watched.zoned_sensors() }
+  claim before polling.poll(_, _, pause) { pause == watched.pause }
   claim before Board.judge(judging, _, _) { judging.has_limits_of(watched) }
 
   // Round K is judged by the Kth poll's outcomes, on a board that has seen every round before it.

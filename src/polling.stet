@@ -19,6 +19,9 @@ pub fn poll(sensors: [Text], deadline: MonotonicTime, pause: Duration) -> Outcom
     }
   }
 
+  // R14: every sensor gets the same pause.
+  claim before poll_sensor(_, _, its_pause) { its_pause == pause }
+
   found = tasks.cancel_when(
     () => tasks.map(sensors, sensor => poll_sensor(sensor, deadline, pause)),
     () => wake_at(deadline),
@@ -56,10 +59,25 @@ fn poll_sensor(sensor: Str, deadline: MonotonicTime, pause: Duration) -> Outcome
   claim before read_before(_, limit) { limit == deadline }
   claim if result is :failed { Anemometers.read.calls.size == 2 }
 
-  // The outcome is the last call's.
+  // P7: by the clock, the whole pause passes between a failure and its retry.
+  claim before Anemometers.read(_) {
+    pause <= 0s or after Anemometers.read(_) returned _ { has_seen_pass(pause, deadline) }
+  }
+
+  // R14 and P8: only a first failure is followed by a pause, and a pause of 0 adds no wait.
+  claim wait_out.calls.size <= 1
+  claim before wait_out(length, limit) {
+    length == pause
+      and pause > 0s
+      and limit == deadline
+      and read_before.calls.size == 1
+      and last read_before returned :failed | :malformed
+  }
+
+  // The outcome is the last call's, or a timeout if the pause was cut short.
   claim last read_before returned reply and match reply {
     :answered(reading) => result == :answered(reading.speed, reading.age)
-    :failed | :malformed => result is :failed
+    :failed | :malformed => result == if wait_out returned false { :timeout } else { :failed }
     :timed_out | :canceled => result is :timeout
   }
 
@@ -86,9 +104,21 @@ fn poll_sensor(sensor: Str, deadline: MonotonicTime, pause: Duration) -> Outcome
   }
 }
 
+// Two readings of the clock were at least `pause` apart, and short of the deadline.
+spec fn has_seen_pass(pause: Duration, deadline: MonotonicTime) -> Bool {
+  any read_clock returned earlier {
+    any read_clock returned later { later - earlier >= pause and later < deadline }
+  }
+}
+
 // Returns whether the whole pause passed before the deadline. It gives up at the deadline, or if
 // it's canceled.
 fn wait_out(pause: Duration, deadline: MonotonicTime) -> Bool {
+  claim if result { has_seen_pass(pause, deadline) }
+  claim result
+    or (last read_clock returned now and now >= deadline)
+    or last timing.sleep_until returned :timed_out | :canceled | :malformed
+
   var now = read_clock()
   end = min(now + pause, deadline)
   while now < end {

@@ -42,6 +42,13 @@ pub fn parse(contents: [u8]) -> Scenario {
       }
   }
 
+  // The pause is that of the only `pause` line, or 0 if there's none.
+  claim if succeeds {
+    (parse_pause.calls.size == 0 and result.site.pause == 0s)
+      or (parse_pause.calls.size == 1
+        and any parse_pause(_) returned parsed { parsed == result.site.pause })
+  }
+
   text = contents.utf8() else fail Malformed {}
   var configs = List<Config>(), zones = List<Zone>(), steps = Map<Text, Deque<Step>>()
   var ratings = Map<Text, Rating>(), pause: Duration? = none
@@ -49,6 +56,12 @@ pub fn parse(contents: [u8]) -> Scenario {
     invariant configs.size == parse_config.calls.size
     invariant every name, rating in ratings {
       any parse_rating(_, _) returned parsed { parsed.0 == name and parsed.1 == rating }
+    }
+
+    invariant match pause {
+      none => parse_pause.calls.size == 0
+      some(length) => parse_pause.calls.size == 1
+        and any parse_pause(_) returned parsed { parsed == length }
     }
 
     fields = line.split(' ').filter(field => not field.is_empty())
@@ -179,6 +192,9 @@ fn parse_rating(zone: Str, fields: [Str]) -> (Text, Rating) {
 }
 
 fn parse_pause(fields: [Str]) -> Duration {
+  claim succeeds == (fields.size == 1 and is_number(fields[0]))
+  claim if succeeds { result == written(fields[0]) * 1ms }
+
   [ms] = fields else fail Malformed {}
   parse_duration(ms)
 }
