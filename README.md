@@ -44,6 +44,32 @@ That prints:
     END bare open
     END sheet stopped
 
+## A pause before a retry
+    pause MS
+
+After a failed call, the monitor waits MS milliseconds before it retries that sensor. The line applies
+to every sensor, and with no such line the pause is 0. The round's deadline doesn't move. Here, round
+2's retry would answer at 300 + 400 + 500 ms, which is too late, though it's in time with no pause:
+
+    cat > tmp/paused.txt <<END
+    config 3 1000 150 100 1 5000
+    pause 400
+    zone a s
+    sensor s 0:50:0 300:fail 500:50:0 0:50:0
+    END
+    tmp/windwatch tmp/paused.txt
+
+That prints:
+
+    0 STOP a startup
+    1 CLEAR a
+    2 STOP a s=timeout
+    3 CLEAR a
+    END a open
+
+If the pause itself reaches the deadline, the sensor gets `timeout` and isn't retried. The step that
+you wrote for the retry then goes to the next round.
+
 ## If you act on the output
 **A CLEAR stands only while the monitor is running.** Output can be cut off, and a program can be
 killed. **If the output ends without all of its END lines, take every zone as stopped.**
@@ -65,11 +91,13 @@ The proofs cover calls that return. They don't rule out a panic or a hang.
   or more distinct sensor names, and the zone keeps them all.
 - A `rating` line's are accepted exactly when they're a name and three or five numbers within the
   limits, and each limit is the number in its place.
+- A `pause` line's are accepted exactly when they're one number within the limits. An accepted
+  scenario has at most one such line, and its pause is that number, or 0 if there's none.
 - An accepted scenario has one config and at least one zone. Its zones have distinct names, and their
   sensors are declared. Each rating is kept under its own zone, which is declared and has no other.
 - Nothing is polled or written to standard output until the whole file has been accepted.
-- That scenario's zones and MAXAGE are the ones that the rules get. Each zone is judged by its own
-  rating, or by the config's STOP, CALM and NEED if it has none.
+- That scenario's zones, pause and MAXAGE are the ones that the rules get. Each zone is judged by its
+  own rating, or by the config's STOP, CALM and NEED if it has none.
 
 Reading the file, splitting it into lines and fields, reading the `sensor` lines, and that a valid
 file is accepted, are only tested.
@@ -77,7 +105,9 @@ file is accepted, are only tested.
 **A round**
 - Each zoned sensor is polled once, and no other is. It's called a second time only after a failure,
   and never a third. Its result is filed under its own name.
-- Taken alone, a reading is calm exactly when it's no older than MAXAGE and no faster than CALM (P1).
+- By the clock, the whole pause passes between a failure and its retry (P7). Only a sensor's first
+  failure in a round is followed by a pause. If the pause is cut short, the result is `timeout`.
+ a reading is calm exactly when it's no older than MAXAGE and no faster than CALM (P1).
   A sensor's result for a zone, `sustained` included, is exactly what R5 says.
 - A mean is the exact average of that sensor's fresh speeds in the zone's window (R13). A missing,
   late or stale reading never enters it.
@@ -85,8 +115,8 @@ file is accepted, are only tested.
   the clock was then short of the deadline. A call's reply is kept if the clock is short of the
   deadline when the program looks at it.
 
-When a round starts, what its deadline is, that calls overlap and are cancelled on time, and that a
-reply is looked at as soon as it comes, are only tested.
+When a round starts, what its deadline is, that calls overlap and are cancelled on time, that a pause
+lasts no longer than it should, and that a reply is looked at as soon as it comes, are only tested.
 
 **The zones**
 - Given a round's results, a stopped zone opens exactly when all are calm and its streak reaches NEED
@@ -111,19 +141,21 @@ as long as a zone's window. Only a bug could cause one of those.
 
 ## What's only tested
 - The jobs named above, the player, and the messages and exit codes. Drawn scenarios, each with its
-  own limits, zones, ratings and sensors, are compared with a model of the spec (src/model.tests), for
-  their output and for when each round is judged.
+  own limits, zones, ratings, pause and sensors, are compared with a model of the spec
+  (src/model.tests), for their output and for when each round is judged.
+- With no `pause` line, or with `pause 0`, the lines and their times are those of immediate retries (P8).
 - Adding, changing or removing one zone's rating changes no other zone's lines.
 - The order of answers doesn't change the output (P4), and a silent sensor holds nothing up (P5).
 - A signal leads to the shutdown step, and to an exit within a second (P6). Signals are sent in any
-  round of a drawn scenario, during a retry, at a round's last answer or deadline, twice, during a
-  stall, and while the reader of the output is stuck. One that comes while FILE is being loaded ends
-  the program too, and one after the last round changes no END line.
+  round of a drawn scenario, during a pause or a retry, at a round's last answer or deadline, twice,
+  during a stall, and while the reader of the output is stuck. One that comes while FILE is being
+  loaded ends the program too, and one after the last round changes no END line.
 - A hang-up does just what SIGTERM does, and changes nothing if it was ignored at startup.
   test/live.py closes a real terminal, with and without `nohup`.
 - Output that's cut off in a pipe ends with a whole line.
-- Rounds, answers and deadlines keep their times however long PERIOD is. `slow/punctual.py` measures
-  that in real time. It takes a minute, so run it by hand, with the built program's path in PROGRAM.
+- Rounds, answers, pauses and deadlines keep their times however long PERIOD is. `slow/punctual.py`
+  measures that in real time. It takes a minute, so run it by hand, with the built program's path in
+  PROGRAM.
 
 P5 and P6 hold as far as the machine keeps up. No scenario is refused or warned about for its size,
 and calls that an overloaded machine makes late get `timeout`. These are the measured limits:
@@ -132,6 +164,9 @@ and calls that an overloaded machine makes late get `timeout`. These are the mea
 - 10,000 sensors also kept their times for 600 rounds with a WINDOW of about a billion each. A mean
   costs 16 bytes for each round in the sensor's longest window that has been run, however many zones
   share the sensor.
+- With a PERIOD of 100, and every sensor retried 50 ms into every round, 3,000 sensors kept their
+  times. With 5,000, some occasionally got `timeout`, and with 10,000 they did in most runs, whether
+  the 50 ms was a pause or a slow failure.
 - With 100,000 zones and as many sensors, a one-round run took 0.4 s and 170 MB, and a signal ended
   the program in about 0.2 s. With 300,000, it ended within 0.5 s.
 - With a million of each, a run took 3 s and 1.6 GB, and a signal during a round took 1.3 to 2.6 s,
