@@ -86,53 +86,50 @@ SIGINT and SIGTERM still stop that run.
 The proofs cover calls that return. They don't rule out a panic or a hang.
 
 **The scenario**
-- A `config` line's fields are accepted exactly when they're six numbers within the limits, and each
-  limit is the number in its place. A `zone` line's are accepted exactly when they're a name and one
-  or more distinct sensor names, and the zone keeps them all.
-- A `rating` line's are accepted exactly when they're a name and three or five numbers within the
-  limits, and each limit is the number in its place.
-- A `pause` line's are accepted exactly when they're one number within the limits. An accepted
-  scenario has at most one such line, and its pause is that number, or 0 if there's none.
-- An accepted scenario has one config and at least one zone. Its zones have distinct names, and their
-  sensors are declared. Each rating is kept under its own zone, which is declared and has no other.
-- Nothing is polled or written to standard output until the whole file has been accepted.
-- That scenario's zones, pause and MAXAGE are the ones that the rules get. Each zone is judged by its
-  own rating, or by the config's STOP, CALM and NEED if it has none.
+- A `config`, `zone`, `rating` or `pause` line's fields are accepted exactly when they fit SPEC.md's
+  format and limits. Each number and name is kept as it's written, in its place.
+- An accepted scenario has one config, at least one zone and at most one pause. With none, the pause
+  is 0. Zones have distinct names, and their sensors are declared. Each rating is kept under its own
+  zone, which is declared and has no other.
+- Nothing is polled or written to standard output until the scenario has been accepted.
+- The run uses that scenario's zones, pause and MAXAGE. Each zone is judged by its own rating, or by
+  the config's STOP, CALM and NEED if it has none.
 
-Reading the file, splitting it into lines and fields, reading the `sensor` lines, and that a valid
-file is accepted, are only tested.
+These proofs cover the lines that were read, but not that every line of the file is read. It's only
+tested that the file is split correctly into lines and fields, that no line is skipped, that `sensor`
+lines are read correctly, and that a valid file is accepted.
 
 **A round**
-- Each zoned sensor is polled once, and no other is. It's called a second time only after a failure,
-  and never a third. Its result is filed under its own name.
-- By the clock, the whole pause passes between a failure and its retry (P7). Only a sensor's first
-  failure in a round is followed by a pause. If the pause is cut short, the result is `timeout`.
- a reading is calm exactly when it's no older than MAXAGE and no faster than CALM (P1).
-  A sensor's result for a zone, `sustained` included, is exactly what R5 says.
+- Each sensor that's in a zone is called, and no other is. It's called a second time only after a
+  failure, and never a third. Its result is never mixed up with another sensor's.
+- The whole pause passes between a failure and its retry (P7). If the pause is cut short, the result is
+  `timeout`. The next round's call isn't a retry, so it may come sooner.
+- A sensor's result for a zone is exactly what R5 says. So a reading is calm exactly when it's no older
+  than MAXAGE and no faster than CALM (P1), unless the sensor's mean is at or above the zone's MEAN.
 - A mean is the exact average of that sensor's fresh speeds in the zone's window (R13). A missing,
   late or stale reading never enters it.
-- A sensor passes as safe only if it really answered, with a fresh reading below the zone's STOP, and
-  the clock was then short of the deadline. A call's reply is kept if the clock is short of the
-  deadline when the program looks at it.
+- A sensor passes as safe only if it really answered before the deadline, with a fresh reading below
+  the zone's STOP. A reply that the program sees before the deadline is never thrown away.
 
-When a round starts, what its deadline is, that calls overlap and are cancelled on time, that a pause
-lasts no longer than it should, and that a reply is looked at as soon as it comes, are only tested.
+The rest of the timing is only tested: when a round starts and ends, that its calls are made at once
+and get all of their time, and that nothing waits longer than it should. So the proofs don't rule out
+a needless `timeout`. One is known: while a sensor is silent, another's answer in the last millisecond
+of a round can get `timeout` (REVIEWS.md).
 
 **The zones**
-- Given a round's results, a stopped zone opens exactly when all are calm and its streak reaches NEED
-  (P2), and an open zone stops exactly when one is unsafe (P3).
-- Every zone starts stopped. In each round that's judged, a stopped zone opens exactly when its own
-  sensors have all been calm for the last NEED rounds, and an open one stays open exactly when
-  they're all safe. Round K is judged by the Kth poll's results.
+- Every zone starts stopped. A stopped zone opens exactly when its own sensors have all been calm for
+  the last NEED rounds (P2). An open zone stops in a round exactly when one of them is unsafe (P3).
+- Each round is judged by its own results, and none is skipped.
 - No zone is open after a round in which one of its sensors has a mean at or above the zone's MEAN.
 - A round's lines announce every change and nothing else. A stop names each of the zone's unsafe
   sensors with its reason. Zones and causes are in sorted order.
-- A run that ends before all its rounds are judged leaves no zone open. The shutdown step has a line
-  for each zone that was open.
+- If the monitor shuts down before it has judged every round, it stops every zone, and makes a
+  `shutdown` line for each one that was open.
 
-These are only tested: that nothing but a signal leads to the shutdown step, the round number in its
-lines, that the startup and END lines give each zone's true state, and that any line reaches standard
-output.
+These proofs cover the zones' states and the lines that the monitor makes, but not what you receive
+(see "If you act on the output"). It's only tested that the lines reach standard output, that the
+startup and END lines give each zone's true state, that `shutdown` lines have the right round number,
+and that the monitor doesn't shut down without cause.
 
 ## What's checked at run time
 The program panics if a zone's sensor has no result, if an undeclared sensor is called, if the load
@@ -145,11 +142,12 @@ as long as a zone's window. Only a bug could cause one of those.
   (src/model.tests), for their output and for when each round is judged.
 - With no `pause` line, or with `pause 0`, the lines and their times are those of immediate retries (P8).
 - Adding, changing or removing one zone's rating changes no other zone's lines.
-- The order of answers doesn't change the output (P4), and a silent sensor holds nothing up (P5).
-- A signal leads to the shutdown step, and to an exit within a second (P6). Signals are sent in any
-  round of a drawn scenario, during a pause or a retry, at a round's last answer or deadline, twice,
-  during a stall, and while the reader of the output is stuck. One that comes while FILE is being
-  loaded ends the program too, and one after the last round changes no END line.
+- The order of answers doesn't change the output (P4), and a silent sensor holds nothing up (P5),
+  apart from the last-millisecond case above.
+- A signal shuts the monitor down, and the program exits within a second (P6). Signals are sent in
+  any round of a drawn scenario, during a pause or a retry, at a round's last answer or deadline,
+  twice, during a stall, and while the reader of the output is stuck. One that comes while FILE is
+  being loaded ends the program too, and one after the last round changes no END line.
 - A hang-up does just what SIGTERM does, and changes nothing if it was ignored at startup.
   test/live.py closes a real terminal, with and without `nohup`.
 - Output that's cut off in a pipe ends with a whole line.
