@@ -233,3 +233,46 @@ test "a stall doesn't move the schedule" {
     1900: END a open\n
     """
 }
+
+// Plays the steps, but each call that's canceled keeps the core busy for a millisecond, as a few
+// thousand of them do on a real machine.
+data SlowToCancel {}
+
+SlowToCancel is Anemometers {
+  fn read(self, sensor: Str) -> Anemometers.read {
+    reply = with Anemometers = Player {} { Anemometers.read(sensor) }
+    if reply is :timed_out | :canceled { Timer.block_core(1ms) }
+    reply
+  }
+}
+
+// The output on a machine where it takes time to cancel a call, and to judge a round.
+fn output_on_slow_machine(text: Str, judging_time: Duration = 0s) -> Text {
+  sim.set_max_delay(0ms)
+  parsed = scenario.parse(text)
+  var output = ""
+  with Playlist = copy parsed.scripts, Anemometers = SlowToCancel {} {
+    watch(
+      parsed.site,
+      lines => {
+        output.add(lines)
+        Timer.block_core(judging_time)
+      },
+      () => false,
+    )
+  }
+
+  output
+}
+
+test "P5: answers in a round's last millisecond count beside a silent or late sensor" {
+  text = """
+    config 10 100 150 100 10 0
+    zone a s
+    zone b t
+    sensor s {"99:50:0 ".repeat(10)}
+    sensor t {each("0:200:0 ", "", "105:50:0 ").repeat(10)}
+    """
+  expect output_on_slow_machine(text)
+    == "0 STOP a startup\n0 STOP b startup\n10 CLEAR a\nEND a open\nEND b stopped\n"
+}
