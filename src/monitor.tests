@@ -276,3 +276,38 @@ test "P5: answers in a round's last millisecond count beside a silent or late se
   expect output_on_slow_machine(text)
     == "0 STOP a startup\n0 STOP b startup\n10 CLEAR a\nEND a open\nEND b stopped\n"
 }
+
+// Whatever other sensors may do in a round: answer, fail, be late or be silent.
+fn draw_any_step(edit rng: random.Rng, period: Int) -> Step {
+  delay = [rng.below(period), period, period + rng.below(period)][rng.below(3)]
+  steps: List<Step> = [:answer(delay, 0, 0), :failure(delay), :failure(0), :silent]
+  steps[rng.below(steps.size)]
+}
+
+test "P5: a sensor that answers in time never loses a round, whatever the others do" (seed: u32) {
+  var rng = random.new(seed)
+  limits = Limits {
+    rounds: 8,
+    period: 100 + rng.below(900),
+    stop: 150,
+    calm: 100,
+    need: 8,
+    max_age: 0,
+  }
+
+  pause = [0, rng.below(limits.period), limits.period, 1_000_000_000][rng.below(4)]
+  var case = Case { limits, zones: Map(), steps: Map(), pause }
+  var sensors = List.filled_by(1 + rng.below(40), index => "t{index}") + ["s"]
+  rng.shuffle(edit sensors)
+  for sensor in sensors {
+    case.zones[sensor] = [sensor]
+    case.steps[sensor] = List.filled_by(rng.below(17), _ => draw_any_step(edit rng, limits.period))
+  }
+
+  // Its answers leave only enough time to judge the round, as they would have to if it were alone.
+  margin = 1 + rng.below(5)
+  case.steps["s"] = List.filled(limits.rounds, :answer(limits.period - margin, 0, 0))
+  file = case.file()
+  output = output_on_slow_machine(file, judging_time: margin * 1ms)
+  expect (file, output.contains("8 CLEAR s\n")) == (file, true)
+}
