@@ -14,8 +14,8 @@ Each holds for each zone by that zone's own limits: its rating's, or the config'
 3. Work stops in the very round in which one of the zone's sensors is unsafe, and no other round
    stops it.
 4. The alarms don't depend on which sensor answers first.
-5. As far as the machine keeps up, a dead sensor never holds up another sensor or an alarm. A late
-   answer never counts.
+5. As far as the machine keeps up, a silent, late or pausing sensor never holds up an alarm, or costs
+   another sensor a timely answer. A late answer never counts.
 6. When the monitor is told to shut down, it's gone within a second, as far as the machine keeps up.
    It leaves no zone open, unless the last round had already been judged.
 7. A faulty scenario is refused whole, before anything is polled or printed.
@@ -42,6 +42,8 @@ Each holds for each zone by that zone's own limits: its rating's, or the config'
   dropped if standard error has no room for it.
 - Output that's cut off in a pipe ends with a whole line, unless that line is longer than 4,096 bytes.
   A terminal, a socket or a full disk may be left with part of a line.
+- A round's calls take time to make. In round 1 they go in the order in which the zones list their
+  sensors. After that, the sensors that have gone longest without a timely reply come last.
 - If the machine stalls, the schedule doesn't move. A round whose deadline has already passed still
   calls each sensor once, and every result is `timeout`.
 - A pause is counted from when the monitor sees the failure. If a stall carries the pause to the

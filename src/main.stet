@@ -11,6 +11,7 @@ import ./player { Player, Playlist }
 import ./polling
 import ./scenario { Scenario }
 import ./session
+import ./tally { Tally }
 import ./timing
 
 // Nothing is polled or printed until the whole file has been accepted, and it's that site that's
@@ -18,8 +19,12 @@ import ./timing
 claim never uses Console except [session.run]
 claim never uses Stdout except [session.run]
 claim never uses Player.read except [polling.poll_sensor]
-claim never uses polling.poll_sensor except [polling.poll]
+claim never uses polling.poll_sensor except [polling.serve_sensor]
+claim never uses polling.serve_sensor except [polling.serve]
+claim never uses polling.serve except [monitor.watch]
 claim never uses polling.poll except [monitor.watch]
+claim never uses Tally.record except [polling.serve_sensor]
+claim never uses Tally except [polling.poll, polling.serve_sensor]
 claim before session.run(_, _) { scenario.parse returned _ }
 
 claim before monitor.watch(watched, _, _) {

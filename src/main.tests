@@ -148,6 +148,81 @@ test "a silent sensor doesn't hold up the others" with scenarios {
   )
 }
 
+test "beside a silent sensor, an answer counts only if it's before the deadline" with scenarios {
+  contents = """
+    config 5 500 150 100 1 0
+    zone a s
+    zone b t
+    sensor s 400:50:0 500:50:0 400:50:0 501:50:0 400:50:0
+    sensor t
+    """
+
+  expected = """
+    0 STOP a startup
+    0 STOP b startup
+    1 CLEAR a
+    2 STOP a s=timeout
+    3 CLEAR a
+    4 STOP a s=timeout
+    5 CLEAR a
+    END a open
+    END b stopped\n
+    """
+
+  expect_output(contents, expected)
+}
+
+test "a call that's pending at the deadline leaves nothing behind for the next round"
+    with scenarios {
+  contents = """
+    config 4 500 150 100 1 0
+    zone a s
+    zone b t
+    sensor s 0:50:0 500:fail 0:50:0 200:fail 200:200:0
+    sensor t 0:50:0 silent 5000:50:0 400:50:0
+    """
+
+  expected = """
+    0 STOP a startup
+    0 STOP b startup
+    1 CLEAR a
+    1 CLEAR b
+    2 STOP a s=timeout
+    2 STOP b t=timeout
+    3 CLEAR a
+    4 STOP a s=wind
+    4 CLEAR b
+    END a stopped
+    END b open\n
+    """
+
+  expect_output(contents, expected)
+}
+
+test "a pause that reaches the deadline holds up no call of the next round" with scenarios {
+  contents = """
+    config 3 500 150 100 1 0
+    pause 60000
+    zone a s
+    zone b t
+    sensor s 0:50:0 400:fail 0:50:0
+    sensor t 400:50:0 400:50:0 400:50:0
+    """
+
+  expected = """
+    0 STOP a startup
+    0 STOP b startup
+    1 CLEAR a
+    1 CLEAR b
+    2 STOP a s=timeout
+    3 CLEAR a
+    END a open
+    END b open\n
+    """
+
+  expect_output(contents, expected)
+}
+
 test "STOP, CALM and MAXAGE are the scenario's own" with scenarios {
   (stop, calm, max_age) = each((2, 0, 0), (40, 20, 70), (900, 600, 80_000))
   contents = """

@@ -1,8 +1,11 @@
 // Runs the rounds on their schedule.
+import tasks
 import ./board { Board }
 import ./polling { Outcomes }
-import ./site { Site }
+import ./site { Config, Site }
+import ./tally { Sheets, Tally }
 import ./timing
+import ./turns { Roster, Turns }
 
 // Passes each group of output lines to `report`. If it's canceled, it discards the round that's
 // under way and stops every zone. It does the same if `should_stop` says so, which it asks just
@@ -10,11 +13,15 @@ import ./timing
 pub fn watch(watched: Site, report: fn(Text), should_stop: fn() -> Bool) {
   // The zones, the sensors, the pause and the limits are the scenario's own.
   claim before Board.new(listed) { listed == watched }
-  claim before polling.poll(polled, _, _) { polled == watched.zoned_sensors() }
-  claim before polling.poll(_, _, pause) { pause == watched.pause }
+  claim before polling.poll(polled, _, _, _) { polled == watched.zoned_sensors() }
+  claim before polling.serve(served, pause) {
+    served == watched.zoned_sensors() and pause == watched.pause
+  }
+
   claim before Board.judge(judging, _, _) { judging.has_limits_of(watched) }
 
   // Round K is judged by the Kth poll's outcomes, on a board that has seen every round before it.
+  claim before polling.poll(_, round, _, _) { round == polling.poll.calls.size + 1 }
   claim before Board.judge(judging, number, judged) {
     number == polling.poll.calls.size
       and number == judging.rounds_judged() + 1
@@ -28,15 +35,25 @@ pub fn watch(watched: Site, report: fn(Text), should_stop: fn() -> Bool) {
     ending.rounds_judged() == watched.config.rounds or ending.is_all_stopped()
   }
 
-  config = watched.config
   sensors = watched.zoned_sensors()
+  with Tally = Sheets.new(sensors.size), Turns = Roster.new(sensors.size) {
+    tasks.cancel_when(
+      () => run_rounds(sensors, watched, report, should_stop),
+      () => polling.serve(sensors, watched.pause),
+    )
+  }
+}
+
+fn run_rounds(sensors: [Text], watched: Site, report: fn(Text), should_stop: fn() -> Bool) {
+  config = watched.config
   var zones = Board.new(watched)
+  _ = turns.wait_until_ready()  // If this is canceled, so is round 1.
   report(zones.startup_lines())
 
   // Each start is worked out from the last, and not from the clock, so that delays don't add up.
   var start = Clock.monotonic()
   for round in 1..=config.rounds {
-    if run_round(sensors, watched, start) is some(outcomes) and not should_stop() {
+    if run_round(sensors, config, round, start) is some(outcomes) and not should_stop() {
       report(zones.judge(round, outcomes))
     } else {
       report(zones.shut_down(round))
@@ -50,7 +67,9 @@ pub fn watch(watched: Site, report: fn(Text), should_stop: fn() -> Bool) {
 }
 
 // Waits for the round's start and polls the sensors. Returns none if it's canceled meanwhile.
-fn run_round(sensors: [Text], watched: Site, start: MonotonicTime) -> Outcomes? {
+fn run_round(sensors: [Text], config: Config, round: Int, start: MonotonicTime) -> Outcomes? {
   if timing.sleep_until(start) is not :woke { return none }
-  polling.poll(sensors, deadline: start + watched.config.period, pause: watched.pause)
+  deadline = start + config.period
+  next_deadline = if round < config.rounds { deadline + config.period } else { none }
+  polling.poll(sensors, round, deadline, next_deadline)
 }

@@ -311,3 +311,57 @@ test "P5: a sensor that answers in time never loses a round, whatever the others
   output = output_on_slow_machine(file, judging_time: margin * 1ms)
   expect (file, output.contains("8 CLEAR s\n")) == (file, true)
 }
+
+// Lines for this many silent sensors, which are all in the zone `quiet`.
+fn silent_sensors(count: Int) -> Text {
+  names = List.filled_by(count, index => "t{index}")
+  "zone quiet {names.join(" ")}\n" + names.map(name => "sensor {name}\n").join("")
+}
+
+test "P5: the next round's calls come first, even if the last reply is exactly at the deadline" {
+  text = """
+    config 2 100 150 100 2 0
+    zone a s
+    zone b t
+    sensor s 99:50:0 99:50:0
+    sensor t {each("100:fail", "100:50:0")}
+    """
+  expect output_on_slow_machine(text, judging_time: 1ms).contains("2 CLEAR a\n")
+}
+
+test "P5: a sensor that has missed one round is called before those that have missed more" {
+  text = """
+    config 3 100 150 100 1 0
+    {silent_sensors(40)}
+    zone a s
+    sensor s 98:50:0 silent 98:50:0
+    """
+  expect output_on_slow_machine(text).contains("1 CLEAR a\n2 STOP a s=timeout\n3 CLEAR a\n")
+}
+
+test "P5: a retry doesn't wait until every silent sensor's call has been canceled" {
+  text = """
+    config 2 1000 150 100 2 0
+    {silent_sensors(600)}
+    zone a s
+    sensor s 0:50:0 1:fail 700:50:0
+    """
+  expect output_on_slow_machine(text).contains("2 CLEAR a\n")
+}
+
+test "a machine that's rounds behind still calls each sensor once a round, and no more" {
+  sim.set_max_delay(0ms)
+  text = """
+    config 4 100 150 100 1 0
+    {silent_sensors(300)}
+    zone a s
+    sensor s 0:0:0 silent 0:0:0 99:0:0 1:fail
+    """
+  parsed = scenario.parse(text)
+  with Playlist = copy parsed.scripts, Anemometers = SlowToCancel {} {
+    var output = ""
+    simulate(only: [], () => watch(parsed.site, lines => output.add(lines), () => false))
+    expect output.ends_with("1 CLEAR a\n2 STOP a s=timeout\nEND a stopped\nEND quiet stopped\n")
+    expect Playlist.spend_step("s") == :failure(1ms)
+  }
+}

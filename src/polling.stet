@@ -1,53 +1,108 @@
-// One round's calls: all at once, each with one retry after a pause, under one deadline.
+// Each round's calls: all at once, each with one retry after a pause, under one deadline.
+//
+// One round's deadline is the next one's start, so whatever is done then makes a call late (P5).
+// That's why each sensor keeps its task from round to round, and why those that replied are called
+// again before any pending call is canceled, and before the round is judged.
 import tasks
 import ./anemometers { Anemometers }
 import ./rules { Outcome }
+import ./tally { Tally }
 import ./timing
+import ./turns { Turns }
 
 // Each sensor's outcome, by its name.
 pub type Outcomes = Map<Text, Outcome>
 
-// Returns as soon as every sensor has an outcome, or with none if the caller is canceled.
-pub fn poll(sensors: [Text], deadline: MonotonicTime, pause: Duration) -> Outcomes? {
-  // R2: each sensor is polled once, and its outcome is filed under its own name.
-  claim if result is not none { poll_sensor.calls.size == sensors.size }
-  claim if result is some(outcomes) {
-    every sensor in sensors {
-      any poll_sensor(polled, _, _) returned found {
-        polled == sensor and outcomes.get(sensor) == found
-      }
-    }
+const round_complete = tasks.Notify.new()
+
+// Starts a round, unless it's under way, and returns as soon as every sensor has an outcome. If
+// that takes until the deadline, it also starts the next round, if there is one. Returns none if
+// the caller is canceled. `serve` has to be running meanwhile.
+pub fn poll(
+  sensors: [Text],
+  round: Int,
+  deadline: MonotonicTime,
+  next_deadline: MonotonicTime?,
+) -> Outcomes? {
+  // The outcomes are those on this round's sheet, and each is filed under its own sensor's name.
+  claim if result is some(outcomes) and sensors.all_distinct(sensor => sensor) {
+    last Tally.close(round) returned found
+      and every position, sensor in sensors { outcomes.get(sensor) == found[position] }
   }
 
-  // R14: every sensor gets the same pause.
-  claim before poll_sensor(_, _, its_pause) { its_pause == pause }
+  if not Tally.is_open(round) {
+    Tally.open(round, deadline)
+    if not turns.give_to_all(has_replied: List.filled(sensors.size, true)) { return none }
+  }
 
-  found = tasks.cancel_when(
-    () => tasks.map(sensors, sensor => poll_sensor(sensor, deadline, pause)),
-    () => wake_at(deadline),
-  )
+  while not Tally.is_complete(round) and Clock.monotonic() < deadline {
+    _ = tasks.cancel_on_wake(round_complete, () => timing.sleep_until(deadline))
+    if tasks.is_canceled() { return none }
+  }
 
-  // The outcomes come back in the sensors' order, whichever task ends first.
-  prove every index, sensor in sensors {
-    any poll_sensor(polled, _, _) returned its_outcome {
-      polled == sensor and its_outcome == found[index]
+  if Clock.monotonic() >= deadline {
+    if next_deadline is some(next) {
+      Tally.open(round + 1, next)
+      if not turns.give_to_all(has_replied: Tally.replies(round)) { return none }
+    } else {
+      Turns.ring_all()
     }
+
+    _ = round_complete.wait_until(() => Tally.is_complete(round))
   }
 
   if tasks.is_canceled() { return none }
 
+  found = Tally.close(round)
   var outcomes = Outcomes()
-  for index, sensor in sensors { outcomes[sensor] = found[index] }
+  for position, sensor in sensors { outcomes[sensor] = found[position] }
   outcomes
 }
 
-// A call's time limit is one long wait, which would overrun. It's noticed on time if any task wakes
-// then. This ends only when it's canceled, so it never cancels a call itself.
-fn wake_at(deadline: MonotonicTime) {
-  _ = timing.sleep_until(deadline)
-  _ = timing.sleep_until(deadline + forever)
+// Makes the calls of each round that `poll` starts, until it's canceled.
+pub fn serve(sensors: [Text], pause: Duration) {
+  // R2 and R14: each sensor has one task, at its own position, and they all get the same pause.
+  claim serve_sensor.calls.size == sensors.size
+  claim every position, sensor in sensors { serve_sensor(sensor, position) called }
+  claim before serve_sensor(sensor, position, its_pause) {
+    sensors.get(position) == sensor and its_pause == pause
+  }
+
+  tasks.each_index(sensors.size, position => serve_sensor(sensors[position], position, pause))
 }
 
+fn serve_sensor(sensor: Str, position: Int, pause: Duration) {
+  // R2: the sensor is polled once for each round, and the Kth poll's outcome goes on round K's
+  // sheet.
+  claim before poll_sensor(polled, deadline, its_pause) {
+    polled == sensor
+      and its_pause == pause
+      and last Tally.deadline_of returned given
+      and deadline == given
+  }
+
+  claim before Tally.deadline_of(round) { round == Tally.record.calls.size + 1 }
+
+  claim before Tally.record(round, recorded, outcome) {
+    round == poll_sensor.calls.size
+      and round == Tally.record.calls.size + 1
+      and recorded == position
+      and last poll_sensor returned found
+      and outcome == found
+  }
+
+  bell = Turns.check_in(position)
+  var round = 0
+  while turns.wait_for(position, bell) {
+    round += 1
+    deadline = Tally.deadline_of(round)
+    outcome = tasks.cancel_on_wake(bell, () => poll_sensor(sensor, deadline, pause))
+    Tally.record(round, position, outcome)
+    if Tally.is_complete(round) { round_complete.wake_all() }
+  }
+}
+
+// Its caller cancels it at the deadline.
 fn poll_sensor(sensor: Str, deadline: MonotonicTime, pause: Duration) -> Outcome {
   // R3: it calls only this sensor, and a second time only after a failure.
   claim before Anemometers.read(called) { called == sensor }
@@ -111,8 +166,7 @@ spec fn has_seen_pass(pause: Duration, deadline: MonotonicTime) -> Bool {
   }
 }
 
-// Returns whether the whole pause passed before the deadline. It gives up at the deadline, or if
-// it's canceled.
+// Returns whether the whole pause passed before the deadline. It gives up if it's canceled.
 fn wait_out(pause: Duration, deadline: MonotonicTime) -> Bool {
   claim if result { has_seen_pass(pause, deadline) }
   claim result
@@ -120,7 +174,7 @@ fn wait_out(pause: Duration, deadline: MonotonicTime) -> Bool {
     or last timing.sleep_until returned :timed_out | :canceled | :malformed
 
   var now = read_clock()
-  end = min(now + pause, deadline)
+  end = now + pause
   while now < end {
     if timing.sleep_until(end) is not :woke { return false }
     now = read_clock()
@@ -142,10 +196,9 @@ fn read_before(sensor: Str, deadline: MonotonicTime) -> Anemometers.read {
     and last read_clock returned now
     and (now >= deadline or result == reply)
 
-  // With no time at all, the call wouldn't be made. A round that starts late, as it does on a
-  // stalled machine, still has to call each sensor, or later rounds would get this one's steps.
-  time_left = max(deadline - read_clock(), 1us)
-  reply = tasks.limit_waits(time_left, () => Anemometers.read(sensor))
+  // A round that starts after its deadline, as it can on a stalled machine, still has to call each
+  // sensor, or later rounds would get this one's steps.
+  reply = Anemometers.read(sensor)
 
   // When a reply and the deadline are both due, the clock decides, and not the order of the timers.
   if read_clock() < deadline { reply } else { :timed_out }

@@ -1,10 +1,13 @@
 import sim
 import ./player { Player, Playlist }
 import ./scenario
+import ./tally { Sheets }
+import ./turns { Roster }
 
 data Round { outcomes: List<Outcome>, took: Duration }
 
 // Polls one sensor for each script, in consecutive rounds that have these times to their deadlines.
+// A round that starts at the last one's deadline has its time counted from there.
 fn play(scripts: [Str], time_limits: [Duration], pause: Duration = 0s) -> List<Round> {
   sim.set_max_delay(0ms)
   sensors = List.filled_by(scripts.size, index => "s{index}")
@@ -12,12 +15,20 @@ fn play(scripts: [Str], time_limits: [Duration], pause: Duration = 0s) -> List<R
   for index, steps in scripts { text.add("sensor {sensors[index]} {steps}\n") }
   parsed = scenario.parse(text)
   with Playlist = copy parsed.scripts, Anemometers = Player {} {
-    time_limits.map(limit => {
-      start = Clock.monotonic()
-      outcomes = poll(sensors, start + limit, pause) else panic("nothing cancels it")
-      Round { outcomes: outcomes.values(), took: Clock.monotonic() - start }
-    })
+    with Tally = Sheets.new(sensors.size), Turns = Roster.new(sensors.size) {
+      tasks.cancel_when(() => poll_rounds(sensors, time_limits), () => serve(sensors, pause))
+    }
   }
+}
+
+fn poll_rounds(sensors: [Text], time_limits: [Duration]) -> List<Round> {
+  List.filled_by(time_limits.size, index => {
+    began = Clock.monotonic()
+    deadline = began + time_limits[index]
+    next_deadline = time_limits.get(index + 1).map(limit => max(began, deadline) + limit)
+    outcomes = poll(sensors, index + 1, deadline, next_deadline) else panic("nothing cancels it")
+    Round { outcomes: outcomes.values(), took: Clock.monotonic() - began }
+  })
 }
 
 fn poll_one(steps: Str) -> (Outcome, Duration) {
@@ -106,7 +117,7 @@ StallingTimer is Timer {
 
 test "no retry is made if a stall carries the pause to the deadline" {
   rounds = with Timer = StallingTimer { stall: each(590ms, 5s) } {
-    play(["0:fail 0:10:0 0:200:0"], [600ms, 600ms], pause: 10ms)
+    play(["0:fail 0:10:0 0:200:0"], [600ms, 1m], pause: 10ms)  // Round 2 outlasts the stall.
   }
 
   expect rounds.flat_map(round => round.outcomes) == [:timeout, :answered(10, 0ms)]
