@@ -5,6 +5,7 @@ import cores
 import io
 import sockets { SignalQueue, Signals }
 import tasks
+import unix { Stderr }
 import ./anemometers { Anemometers }
 import ./monitor
 import ./player { Player, Playlist }
@@ -33,6 +34,11 @@ claim before monitor.watch(watched, _, _) {
 
 // A plain long sleep would make a round or an answer late.
 claim never uses Timer except [timing.sleep_until]
+
+// P6: while standard error is stuck, these block the whole core, and no signal is heeded. So
+// they're only for when there's no other way to reach it.
+claim never uses Stderr
+claim before Log.line(_) { Exec.standard_stream(:error) returned :failed(_) }
 
 table Refusal | exit_code: u8 | message: LogLine {
   unreadable  | 3             | "cannot read"

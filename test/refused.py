@@ -1,18 +1,48 @@
 #!/usr/bin/env python3
 """Tests runs of the built program, $PROGRAM, that are refused while standard error is stuck."""
 import contextlib
+import itertools
 import os
+import select
 import signal
+import socket
 import subprocess
+import termios
 import time
 
+# The arguments, the exit code and the message.
+REFUSALS = [([], 2, b"usage"), (["none.txt"], 3, b"cannot read"), (["bad.txt"], 4, b"malformed")]
+STOP_SIGNALS = [signal.SIGINT, signal.SIGTERM, signal.SIGHUP]
 
+
+# Each stuck stream gives its end for writing, and a function that frees it and returns the other.
 @contextlib.contextmanager
 def full_pipe():
     reader, writer = os.pipe()
     with open(reader, "rb"), open(writer, "wb"):
         fill(writer)
-        yield writer
+        yield writer, lambda: reader
+
+
+@contextlib.contextmanager
+def full_socket():
+    reader, writer = socket.socketpair()
+    with reader, writer:
+        fill(writer.fileno())
+        yield writer.fileno(), reader.fileno
+
+
+@contextlib.contextmanager
+def paused_terminal():
+    window, device = os.openpty()
+
+    def resume():
+        termios.tcflow(device, termios.TCOON)
+        return window
+
+    with open(window, "rb"), open(device, "wb"):
+        termios.tcflow(device, termios.TCOOFF)
+        yield device, resume
 
 
 def fill(writer):
@@ -24,22 +54,49 @@ def fill(writer):
 
 
 @contextlib.contextmanager
-def running(arguments, stderr):
-    command = [os.environ["PROGRAM"], *arguments]
-    with subprocess.Popen(command, stdout=subprocess.PIPE, stderr=stderr) as process:
-        try:
-            yield process
-        finally:
-            process.kill()
+def stuck_runs(number, inherited):
+    """Starts a run for each refusal and each kind of stream, and lets them all get stuck."""
+    with contextlib.ExitStack() as stack:
+        runs = []
+        for refusal, stream in itertools.product(REFUSALS, [full_pipe, full_socket, paused_terminal]):
+            stderr, resume = stack.enter_context(stream())
+            process = subprocess.Popen(
+                [os.environ["PROGRAM"], *refusal[0]],
+                stdout=subprocess.PIPE,
+                stderr=stderr,
+                preexec_fn=lambda: signal.signal(number, inherited),
+            )
+            stack.enter_context(process)
+            stack.callback(process.kill)
+            runs.append((process, resume, refusal))
+        time.sleep(1)
+        yield runs
 
 
-def signal_ends_refused_run():
-    with full_pipe() as stderr, running(["bad.txt"], stderr) as process:
-        time.sleep(0.5)
-        process.send_signal(signal.SIGTERM)
-        assert process.wait(1) == -signal.SIGTERM
+def signal_ends_refused_run(number, inherited):
+    with stuck_runs(number, inherited) as runs:
+        for process, _, refusal in runs:
+            process.send_signal(number)
+            assert (process.wait(1), process.stdout.read()) == (-number, b""), refusal
+
+
+def slow_reader_gets_message():
+    """It's slower than any wait after a signal, and a hang-up under nohup isn't one (R10)."""
+    with stuck_runs(signal.SIGHUP, signal.SIG_IGN) as runs:
+        for process, _, _ in runs:
+            process.send_signal(signal.SIGHUP)
+        time.sleep(7)
+        for process, resume, (_, code, message) in runs:
+            reader, received = resume(), b""
+            while not received.endswith(b"\n") and select.select([reader], [], [], 5)[0]:
+                received += os.read(reader, 65536)
+            assert received.lstrip(b"\0").replace(b"\r", b"") == message + b"\n", message
+            assert (process.wait(1), process.stdout.read()) == (code, b""), message
 
 
 with open("bad.txt", "w") as file:
     file.write("zone a ghost\n")
-signal_ends_refused_run()
+for setup in itertools.product(STOP_SIGNALS, [signal.SIG_DFL, signal.SIG_IGN]):
+    if setup != (signal.SIGHUP, signal.SIG_IGN):
+        signal_ends_refused_run(*setup)
+slow_reader_gets_message()
