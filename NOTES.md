@@ -16,8 +16,8 @@ Each holds for each zone by that zone's own limits: its rating's, or the config'
 4. The alarms don't depend on which sensor answers first.
 5. As far as the machine keeps up, a silent, late or pausing sensor never holds up an alarm, or costs
    another sensor a timely answer. A late answer never counts.
-6. When the monitor is told to shut down, it's gone within a second, as far as the machine keeps up.
-   It leaves no zone open, unless the last round had already been judged.
+6. A signal ends the program within a second, as far as the machine keeps up, whether its scenario was
+   accepted or refused. It leaves no zone open, unless the last round had already been judged.
 7. A faulty scenario is refused whole, before anything is polled or printed.
 8. A hang-up shuts the monitor down just as SIGTERM does, with the same lines and within the same
    second, unless rule 9 applies.
@@ -33,7 +33,8 @@ Each holds for each zone by that zone's own limits: its rating's, or the config'
 - Fields may have several spaces between or around them, and a line of only spaces is blank.
 - Numbers may have leading zeros.
 - The one argument is always FILE, even if it looks like an option.
-- A shutdown by signal exits with 0. While FILE is loading, the program dies by the signal instead.
+- A shutdown by signal exits with 0. While FILE is loading, or a refusal is waiting for its reader,
+  the program dies by the signal instead.
 - SIGINT and SIGTERM work even if they were ignored when the program started.
 - A signal that has arrived by the time a round would be judged discards that round, even if every
   sensor has answered.

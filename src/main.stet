@@ -40,23 +40,23 @@ claim never uses Timer except [timing.sleep_until]
 claim never uses Stderr
 claim before Log.line(_) { Exec.standard_stream(:error) returned :failed(_) }
 
-table Refusal | exit_code: u8 | message: LogLine {
+table Refusal | exit_code: u8 | message: Literal {
+  usage       | 2             | "usage"
   unreadable  | 3             | "cannot read"
   malformed   | 4             | "malformed"
 }
 
 fn main() -> u8 {
-  [file] = Env.args() else return io.report(2, "usage")
-
   // A script's background job starts with SIGINT ignored, and loses any that comes before this
   // line. until_signal would leave it ignored. receive_signals leaves only SIGHUP ignored, so a run
   // under nohup outlives its terminal.
   sockets.receive_signals([:int, :term, :hup], signals => {
     Scenario { site, scripts } = tasks.cancel_when(
-      () => load("{file}"),
+      load,
       () => die_at_signal(signals),
     ) catch refusal {
-      return io.report(refusal.exit_code, refusal.message)
+      tasks.cancel_when(() => report_refusal(refusal), () => die_at_signal(signals))
+      return refusal.exit_code
     }
 
     with Playlist = take scripts, Anemometers = Player {} {
@@ -72,7 +72,9 @@ fn main() -> u8 {
 }
 
 // Other threads do the work, so that a slow or huge file can't keep a signal waiting.
-fn load(file: Path) -> Scenario {
+fn load() -> Scenario {
+  [argument] = Env.args() else fail Refusal.usage
+  file: Path = "{argument}"
   contents = cores.without_blocking(() => io.read(file)) catch _ { fail Refusal.unreadable }
   parsed = cores.compute(() => scenario.parse(contents)) catch _ { fail Refusal.malformed }
   parsed else panic("nothing cancels the load")
@@ -85,7 +87,15 @@ fn die_at_signal(signals: SignalQueue) {
   tasks.quit(signal.exit_code())
 }
 
-// After `2>&1`, standard error has the same stuck reader, and io.report would wait seconds for it.
+// Waits for a slow reader, unless it's canceled.
+fn report_refusal(refusal: Refusal) {
+  match Exec.standard_stream(:error) {
+    :ok(stderr) => _ = Net.write(stderr, "{refusal.message}\n")
+    :failed(_) => Log.line("{refusal.message}")
+  }
+}
+
+// After `2>&1`, standard error has the same stuck reader, so this doesn't wait.
 fn report_lost_output() {
   match Exec.standard_stream(:error) {
     :ok(stderr) => _ = Net.write_some(stderr, "cannot write\n")

@@ -27,6 +27,7 @@ test "a missing or unreadable file is reported" with scenarios {
 
 test "a malformed scenario is reported" with scenarios {
   contents = each(
+    "zone a ghost\n",
     "config 1 300 150 100 1 5000\nzone a ghost\nsensor s 0:10:0\n",
     "config 1 300 100 100 1 5000\nzone a s\nsensor s 0:10:0\n",
     "config 1 400 150 100 1 5000\nzone a\ts\nsensor s 0:10:0\n",
