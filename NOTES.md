@@ -41,6 +41,8 @@ Each holds for each zone by that zone's own limits: its rating's, or the config'
 - Polling never waits for the reader of standard output. Lines are kept in order until it takes them.
 - A reader that's behind gets half a second from when a signal was handled (R11). `cannot write` is
   dropped if standard error has no room for it.
+- A refusal whose line the terminal won't take (R11) loses the line, and keeps its own exit code.
+- Under `stty tostop`, a background run writes nothing to its terminal, even if SIGTTOU is ignored.
 - Output that's cut off in a pipe ends with a whole line, unless that line is longer than 4,096 bytes.
   A terminal, a socket or a full disk may be left with part of a line.
 - A round's calls take time to make. In round 1 they go in the order in which the zones list their

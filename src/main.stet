@@ -12,6 +12,7 @@ import ./player { Player, Playlist }
 import ./polling
 import ./scenario { Scenario }
 import ./session
+import ./streams
 import ./tally { Tally }
 import ./timing
 
@@ -27,6 +28,7 @@ claim never uses polling.poll except [monitor.watch]
 claim never uses Tally.record except [polling.serve_sensor]
 claim never uses Tally except [polling.poll, polling.serve_sensor]
 claim before session.run(_, _) { scenario.parse returned _ }
+claim before Exec.standard_stream(stream) { stream is :error or scenario.parse returned _ }
 
 claim before monitor.watch(watched, _, _) {
   any scenario.parse(_) returned parsed { parsed.site == watched }
@@ -39,6 +41,9 @@ claim never uses Timer except [timing.sleep_until]
 // they're only for when there's no other way to reach it.
 claim never uses Stderr
 claim before Log.line(_) { Exec.standard_stream(:error) returned :failed(_) }
+
+// Any other write to a stream could have the terminal suspend the program.
+claim never uses Net.write except [streams.write_now]
 
 table Refusal | exit_code: u8 | message: Literal {
   usage       | 2             | "usage"
@@ -59,7 +64,7 @@ fn main() -> u8 {
       return refusal.exit_code
     }
 
-    with Playlist = take scripts, Anemometers = Player {} {
+    with Playlist = take scripts, Anemometers = Player {}, Stdout = streams.Output.new() {
       session.run(site, signals) catch _ {
         report_lost_output()
         tasks.quit(1)
@@ -90,7 +95,7 @@ fn die_at_signal(signals: SignalQueue) {
 // Waits for a slow reader, unless it's canceled.
 fn report_refusal(refusal: Refusal) {
   match Exec.standard_stream(:error) {
-    :ok(stderr) => _ = Net.write(stderr, "{refusal.message}\n")
+    :ok(stderr) => _ = streams.write_all(stderr, "{refusal.message}\n")
     :failed(_) => Log.line("{refusal.message}")
   }
 }
@@ -98,7 +103,7 @@ fn report_refusal(refusal: Refusal) {
 // After `2>&1`, standard error has the same stuck reader, so this doesn't wait.
 fn report_lost_output() {
   match Exec.standard_stream(:error) {
-    :ok(stderr) => _ = Net.write_some(stderr, "cannot write\n")
+    :ok(stderr) => _ = streams.write_now(stderr, "cannot write\n")
     :failed(_) => Log.line("cannot write")
   }
 }
