@@ -74,6 +74,13 @@ you wrote for the retry then goes to the next round.
 **A CLEAR stands only while the monitor is running.** Output can be cut off, and a program can be
 killed. **If the output ends without all of its END lines, take every zone as stopped.**
 
+## If the machine stalls
+**If the machine stalled or was overloaded during a rehearsal, or the run was suspended, run it again.**
+An answer or a retry that's lost that way gets `timeout`, which stops the zone in that round. But later
+rounds may then show the zone open when they otherwise wouldn't: a lost gust is left out of the mean,
+and a lost retry puts the sensor's later steps a round behind. The monitor can't know what it missed,
+so the line looks like any other `timeout`.
+
 ## Stopping a run
 SIGINT (Ctrl-C), SIGTERM or SIGHUP (closing the terminal) stops every zone of a run that's under way,
 and ends it. To have a run outlive its terminal, start it with `nohup`:

@@ -367,6 +367,32 @@ test "a late, failed or stale round takes a place in the window, and adds no spe
   expect_output(contents, expected)
 }
 
+test "a gust that comes too late is left out of the mean" with scenarios {
+  contents = """
+    config 3 500 150 100 1 0
+    zone a s
+    zone b t
+    rating a 150 100 1 110 3
+    rating b 150 100 1 110 3
+    sensor s 0:100:0 300:149:0 0:100:0
+    sensor t 0:100:0 600:149:0 0:100:0
+    """
+
+  expected = """
+    0 STOP a startup
+    0 STOP b startup
+    1 CLEAR a
+    1 CLEAR b
+    2 STOP a s=sustained
+    2 STOP b t=timeout
+    3 CLEAR b
+    END a stopped
+    END b open\n
+    """
+
+  expect_output(contents, expected)
+}
+
 test "each sensor has its own mean, and an answer to a retry enters it" with scenarios {
   contents = """
     config 4 400 150 100 1 5000

@@ -1,6 +1,7 @@
 // Compares the monitor with the model of SPEC.md.
 import random
 import sim
+import tasks
 import ./anemometers { Anemometers }
 import ./cases
 import ./model { Case, Limits, Step }
@@ -232,6 +233,32 @@ test "a stall doesn't move the schedule" {
     1900: 4 CLEAR a
     1900: END a open\n
     """
+}
+
+// The output if the whole program is suspended for half a second, from 0.6 s in.
+fn output_with_stall(text: Str) -> Text {
+  var output = ""
+  tasks.all(
+    () => output = output_of(text),
+    () => {
+      _ = Timer.sleep(600ms)
+      Timer.block_core(500ms)
+    },
+  )
+
+  output
+}
+
+test "an answer or a retry that's lost to a stall stops the zone, and may then leave it open" {
+  (lines, unstalled) = each(
+    ("rating a 150 100 1 110 3\nsensor s 0:100:0 300:149:0 0:100:0", "2 STOP a s=sustained"),
+    ("pause 200\nsensor s 0:0:0 0:fail 0:0:0 0:200:0", "3 STOP a s=wind"),
+  )
+
+  text = "config 3 500 150 100 1 0\nzone a s\n{lines}"
+  expect output_of(text) == "0 STOP a startup\n1 CLEAR a\n{unstalled}\nEND a stopped\n"
+  expect output_with_stall(text)
+    == "0 STOP a startup\n1 CLEAR a\n2 STOP a s=timeout\n3 CLEAR a\nEND a open\n"
 }
 
 // Plays the steps, but each call that's canceled keeps the core busy for a millisecond, as a few
