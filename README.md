@@ -89,6 +89,13 @@ and ends it. To have a run outlive its terminal, start it with `nohup`:
 
 SIGINT and SIGTERM still stop that run.
 
+To watch a run and keep a log of it, use `tee -i`:
+
+    tmp/windwatch tmp/site.txt | tee -i tmp/site.log
+
+Ctrl-C goes to every program in the pipe. Without `-i` it ends `tee` before the `shutdown` and END lines
+arrive, so the log can end in a CLEAR for a zone that has been stopped.
+
 ## What's proved
 The proofs cover calls that return. They don't rule out a panic or a hang.
 
