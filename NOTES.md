@@ -1,10 +1,7 @@
 # Notes
 
 ## Open questions
-- Should a pause that reaches the deadline hold up the sensor's call in the next round? The ticket
-  that added `pause` doesn't say. As built, it doesn't (R14): the sensor gets `timeout` at the
-  deadline, no retry is made, and the next round calls it on schedule. That call isn't a retry, so it
-  can come sooner than MS after the failure, as it can after a second failure.
+None.
 
 ## Rules that must always hold
 Each holds for each zone by that zone's own limits: its rating's, or the config's if it has none.
