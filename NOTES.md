@@ -42,8 +42,8 @@ Each holds for each zone by that zone's own limits: its rating's, or the config'
 - Under `stty tostop`, a background run writes nothing to its terminal, even if SIGTTOU is ignored.
 - Output that's cut off in a pipe ends with a whole line, unless that line is longer than 4,096 bytes.
   A terminal, a socket or a full disk may be left with part of a line.
-- A round's calls take time to make. In round 1 they go in the order in which the zones list their
-  sensors. After that, the sensors that have gone longest without a timely reply come last.
+- A round's calls take time to make. They go in the order in which the zones list their sensors, but
+  those that timed out in the round before come last, and the longest silent last of all.
 - If the machine stalls, the schedule doesn't move. A round whose deadline has already passed still
   calls each sensor once, and every result is `timeout`.
 - A pause is counted from when the monitor sees the failure. If a stall carries the pause to the

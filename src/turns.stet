@@ -59,9 +59,10 @@ fn Roster.take_if_due(edit self, position: Int) -> Bool {
   true
 }
 
-// Returns the sensors that have replied, and then the rest.
+// Returns the sensors that have replied, by position, and then the rest.
 fn Roster.reorder(edit self, has_replied: [Bool]) -> (List<Int>, List<Int>) {
-  replied = @order.filter(position => has_replied[position])
+  replied =
+    List.filled_by(has_replied.size, position => position).filter(position => has_replied[position])
   rest = @order.filter(position => not has_replied[position])
   @order = replied + rest
   (replied, rest)
