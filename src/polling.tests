@@ -134,3 +134,15 @@ test "a round wakes shortly before its deadline, even if every sensor is silent"
   finished = Timer.sleep.calls.filter(call => call.result == :woke)
   expect 59_950 <= finished.sum(call => call.args.time.ms()) <= 60_000
 }
+
+fn finished_sleeps() -> Int { Timer.sleep.calls.count(call => call.result == :woke) }
+
+test "P5: a late or pausing sensor wakes no more often in its round than a silent one" {
+  _ = play(["silent"], [600ms])
+  when_silent = finished_sleeps()
+  _ = play([each("610:0:0", "660:fail")], [600ms])
+  expect finished_sleeps() == 2 * when_silent
+
+  _ = play(["0:fail"], [600ms], pause: each(610ms, 200h))
+  expect finished_sleeps() == 3 * when_silent + 1  // The failure is one.
+}
