@@ -30,3 +30,19 @@ test "$(grep -c '^END z[0-9]*[13579] stopped$' out)" = 50000
 echo 'pause 500' >> site.txt
 "$PROGRAM" site.txt > paused
 cmp out paused
+
+# One sensor now answers, and it's listed after 100,000 that are silent, late or pausing.
+awk 'BEGIN {
+  print "config 2 3000 150 100 2 0"
+  print "pause 60000"
+  for (i = 0; i < 100000; i++) {
+    print "zone z" i, "s" i
+    print "sensor s" i, (i % 3 == 0 ? "" : i % 3 == 1 ? "3000:10:0 3100:10:0" : "0:fail 0:fail")
+  }
+  print "zone a s"
+  print "sensor s 1000:10:0 1000:10:0"
+}' > site.txt
+
+"$PROGRAM" site.txt > out
+test "$(grep CLEAR out)" = '2 CLEAR a'
+test "$(grep -c '^END z[0-9]* stopped$' out)" = 100000
