@@ -89,6 +89,12 @@ and ends it. To have a run outlive its terminal, start it with `nohup`:
 
 SIGINT and SIGTERM still stop that run.
 
+A signal also ends a refused run whose message is still waiting for its reader.
+
+Under `stty tostop`, a terminal takes no lines from a background run. The run then exits with 1, as it
+does whenever its output can't be written, so send the output to a file. One gap is left: if Ctrl-Z
+comes in the instant between asking the terminal and writing to it, that run needs `fg` before it ends.
+
 To watch a run and keep a log of it, use `tee -i`:
 
     tmp/windwatch tmp/site.txt | tee -i tmp/site.log
@@ -125,10 +131,9 @@ lines are read correctly, and that a valid file is accepted.
 - A sensor passes as safe only if it really answered before the deadline, with a fresh reading below
   the zone's STOP. A reply that the program sees before the deadline is never thrown away.
 
-The rest of the timing is only tested: when a round starts and ends, that its calls are made at once
-and get all of their time, and that nothing waits longer than it should. So the proofs don't rule out
-a needless `timeout`. One is known: while a sensor is silent, another's answer in the last millisecond
-of a round can get `timeout` (REVIEWS.md).
+The rest of the timing is only tested: when a round starts and ends, that its calls are made at once,
+get all of their time and are canceled at its deadline, and that nothing waits longer than it should.
+So the proofs don't rule out a needless `timeout`.
 
 **The zones**
 - Every zone starts stopped. A stopped zone opens exactly when its own sensors have all been calm for
@@ -146,9 +151,10 @@ startup and END lines give each zone's true state, that `shutdown` lines have th
 and that the monitor doesn't shut down without cause.
 
 ## What's checked at run time
-The program panics if a zone's sensor has no result, if an undeclared sensor is called, if the load
-is canceled, if a line of output has no LF or can't be queued, or if a sensor's speeds weren't kept for
-as long as a zone's window. Only a bug could cause one of those.
+The program panics if a zone's sensor has no result, if an undeclared sensor is called, if a sensor is
+called for a round that isn't under way, if the load is canceled, if a line of output has no LF or
+can't be queued, or if a sensor's speeds weren't kept for as long as a zone's window. Only a bug could
+cause one of those.
 
 ## What's only tested
 - The jobs named above, the player, and the messages and exit codes. Drawn scenarios, each with its
@@ -156,12 +162,17 @@ as long as a zone's window. Only a bug could cause one of those.
   (src/model.tests), for their output and for when each round is judged.
 - With no `pause` line, or with `pause 0`, the lines and their times are those of immediate retries (P8).
 - Adding, changing or removing one zone's rating changes no other zone's lines.
-- The order of answers doesn't change the output (P4), and a silent sensor holds nothing up (P5),
-  apart from the last-millisecond case above.
+- The order of answers doesn't change the output (P4). A silent, late or pausing sensor holds nothing
+  up and costs no other sensor its answer (P5), even on a simulated machine that's slow to cancel a call
+  and to judge a round.
 - A signal shuts the monitor down, and the program exits within a second (P6). Signals are sent in
   any round of a drawn scenario, during a pause or a retry, at a round's last answer or deadline,
   twice, during a stall, and while the reader of the output is stuck. One that comes while FILE is
   being loaded ends the program too, and one after the last round changes no END line.
+- A signal ends a refused run whose standard error is a stuck pipe, socket or terminal. With no signal,
+  a slow reader gets the message (test/refused.py).
+- Under `stty tostop`, `kill` ends a run that's in the background, whether it began there or was
+  suspended by Ctrl-Z (test/job_control.py).
 - A hang-up does just what SIGTERM does, and changes nothing if it was ignored at startup.
   test/live.py closes a real terminal, with and without `nohup`.
 - Output that's cut off in a pipe ends with a whole line.
@@ -169,17 +180,41 @@ as long as a zone's window. Only a bug could cause one of those.
   measures that in real time. It takes a minute, so run it by hand, with the built program's path in
   PROGRAM.
 
+## Measured limits
 P5 and P6 hold as far as the machine keeps up. No scenario is refused or warned about for its size,
-and calls that an overloaded machine makes late get `timeout`. These are the measured limits:
-- With a PERIOD of 100, 10,000 sensors kept their times. With 30,000, a sensor that should have
-  answered in 50 ms sometimes got `timeout`, even if all the others were silent.
+and calls that an overloaded machine makes late get `timeout` (see "If the machine stalls").
+
+**How close to the deadline an answer can be.** A round's calls take about 5 ms for each 10,000
+sensors, and a step's MS counts from its own call. Sensors that timed out in the round before are
+called last, so silent ones don't hold up one that keeps answering. On an idle machine, **an answer is
+safe 5 ms before the deadline, plus 2 ms for each 1,000 sensors,** unless the system holds the program
+up. Here it did that now and then, for up to 30 ms, so leave 50 ms more if you can.
+
+Closer answers mostly count too. This is how many of 200 were lost, with a PERIOD of 100, when their
+zone was listed first for half of them and last for the rest:
+
+| Other sensors | The answer is early by | They answer | They're silent | They're late | They're pausing |
+|-:|-:|-:|-:|-:|-:|
+| 1 | 1 ms | 0 | 0 | 0 | 0 |
+| 1,000 | 3 ms | 5 | 0 | 0 | 0 |
+| 10,000 | 10 ms | 7 | 0 | 0 | 0 |
+| 30,000 | 40 ms | 1 | 0 | 0 | 0 |
+
+`slow/margins.py` measures that, and is run like `slow/punctual.py`. With a PERIOD of 1000, answers at
+990 ms counted beside 10,000 silent sensors.
+
+**How large a site can be.**
+- With a PERIOD of 100 and answers at 50 ms, 10,000 sensors kept their times. With 30,000, a run in ten
+  had a needless `timeout`, and with 100,000 every run did.
+- If all but one of those sensors were silent, that one kept its times among 10,000. It got `timeout`
+  in a run in twenty among 30,000, and in about half of the runs among 100,000.
 - 10,000 sensors also kept their times for 600 rounds with a WINDOW of about a billion each. A mean
   costs 16 bytes for each round in the sensor's longest window that has been run, however many zones
   share the sensor.
-- With a PERIOD of 100, and every sensor retried 50 ms into every round, 3,000 sensors kept their
-  times. With 5,000, some occasionally got `timeout`, and with 10,000 they did in most runs, whether
-  the 50 ms was a pause or a slow failure.
-- With 100,000 zones and as many sensors, a one-round run took 0.4 s and 170 MB, and a signal ended
-  the program in about 0.2 s. With 300,000, it ended within 0.5 s.
-- With a million of each, a run took 3 s and 1.6 GB, and a signal during a round took 1.3 to 2.6 s,
-  which is past P6's second. With a MEAN for every zone, the run took 4 s and 2 GB.
+- With a PERIOD of 100, and every sensor retried 50 ms into every round, 10,000 sensors kept their
+  times. With 30,000, some runs had a needless `timeout`, whether the 50 ms was a pause or a slow failure.
+- With 100,000 zones and as many sensors, a one-round run took 0.4 s and 200 MB, and a signal ended
+  the program within 0.2 s, even if they were all silent. With 300,000, it ended within 0.5 s.
+- With a million of each, a run took 4 s and 1.9 GB. A signal took 0.9 to 1.7 s between rounds, and 1.2
+  to 2.2 s while they were all silent, which is past P6's second. With a MEAN for every zone, the run
+  took 5 s and 2.2 GB.
