@@ -20,6 +20,9 @@ pub fn watch(watched: Site, report: fn(Text), should_stop: fn() -> Bool) {
 
   claim before Board.judge(judging, _, _) { judging.has_limits_of(watched) }
 
+  // A sensor with two tasks would be called twice a round.
+  claim polling.serve.calls.size == 1
+
   // Round K is judged by the Kth poll's outcomes, on a board that has seen every round before it.
   claim before polling.poll(_, round, _, _) { round == polling.poll.calls.size + 1 }
   claim before Board.judge(judging, number, judged) {
