@@ -1,6 +1,7 @@
 // Which answers and retries are in time for their round (R3, R4 and P5).
-import server/scenarios
-import ../main { expect_output }
+import sim
+import server/scenarios { start_command }
+import ../main { expect_output, with_scenario }
 
 test "a late answer never counts" with scenarios {
   contents = """
@@ -93,6 +94,48 @@ test "a call that's pending at the deadline leaves nothing behind for the next r
     4 CLEAR b
     END a stopped
     END b open\n
+    """
+
+  expect_output(contents, expected)
+}
+
+test "a run waits neither for its last deadline nor for a sensor in no zone" with scenarios {
+  contents = """
+    config 1 1000000000 150 100 1 0
+    zone a s
+    sensor s 200:50:0
+    sensor spare silent
+    """
+  with_scenario(contents, () => {
+    sim.set_max_delay(0ms)
+    process = start_command("s.txt")
+    expect process.wait_for_exit(1s) == 0
+    expect process.stdout() == "0 STOP a startup\n1 CLEAR a\nEND a open\n"
+  })
+}
+
+test "rounds that end early and rounds that reach their deadlines may follow each other"
+    with scenarios {
+  contents = """
+    config 6 500 150 100 1 0
+    zone a s
+    zone b t
+    sensor s 0:50:0 silent silent 200:50:0 0:fail 0:fail 100:50:0
+    sensor t 200:50:0 200:50:0 0:fail 200:50:0 0:50:0 0:50:0
+    """
+
+  expected = """
+    0 STOP a startup
+    0 STOP b startup
+    1 CLEAR a
+    1 CLEAR b
+    2 STOP a s=timeout
+    4 CLEAR a
+    5 STOP a s=failed
+    6 CLEAR a
+    6 STOP b t=timeout
+    END a open
+    END b stopped\n
     """
 
   expect_output(contents, expected)

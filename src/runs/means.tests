@@ -143,3 +143,16 @@ test "each sensor has its own mean, and an answer to a retry enters it" with sce
 
   expect_output(contents, expected)
 }
+
+test "with a WINDOW of 1, the mean is that round's speed" with scenarios {
+  contents = """
+    config 5 300 150 100 1 0
+    zone a s
+    rating a 150 100 1 120 1
+    sensor s 0:100:0 0:119:0 0:120:0 0:100:0 0:150:0
+    """
+  expect_output(
+    contents,
+    "0 STOP a startup\n1 CLEAR a\n3 STOP a s=sustained\n4 CLEAR a\n5 STOP a s=wind\nEND a stopped\n",
+  )
+}

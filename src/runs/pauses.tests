@@ -22,6 +22,19 @@ test "a pause can make a retry too late, and one of 0 doesn't" with scenarios {
   expect_output(paused, "0 STOP a startup\n1 CLEAR a\n{ending}")
 }
 
+test "a pause that ends exactly at the deadline leaves its retry's step unspent" with scenarios {
+  contents = """
+    config 3 600 150 100 1 0
+    pause 300
+    zone a s
+    sensor s 0:50:0 300:fail 0:50:0 0:200:0
+    """
+  expect_output(
+    contents,
+    "0 STOP a startup\n1 CLEAR a\n2 STOP a s=timeout\n3 CLEAR a\nEND a open\n",
+  )
+}
+
 test "a pause that reaches the deadline holds up no call of the next round" with scenarios {
   contents = """
     config 3 500 150 100 1 0

@@ -101,3 +101,19 @@ test "zones that share a sensor each judge it by their own limits" with scenario
 
   expect_output(contents, expected)
 }
+
+test "a stopped zone's causes may change unannounced, and a NEED above ROUNDS is never met"
+    with scenarios {
+  contents = """
+    config 5 300 150 100 1 0
+    zone a s
+    zone b t
+    rating b 150 100 6
+    sensor s 0:50:0 0:150:0 0:50:1 0:fail 0:fail 0:101:0
+    sensor t 0:0:0 0:0:0 0:0:0 0:0:0 0:0:0
+    """
+  expect_output(
+    contents,
+    "0 STOP a startup\n0 STOP b startup\n1 CLEAR a\n2 STOP a s=wind\nEND a stopped\nEND b stopped\n",
+  )
+}
