@@ -28,7 +28,7 @@ pub fn watch(watched: Site, report: fn(Text), should_stop: fn() -> Bool) {
   claim before Board.judge(judging, number, judged) {
     number == polling.poll.calls.size
       and number == judging.rounds_judged() + 1
-      and last polling.poll returned some(polled)
+      and last polling.poll returned polled
       and identical(polled, judged)
   }
 
@@ -50,7 +50,7 @@ pub fn watch(watched: Site, report: fn(Text), should_stop: fn() -> Bool) {
 fn run_rounds(sensors: [Text], watched: Site, report: fn(Text), should_stop: fn() -> Bool) {
   config = watched.config
   var zones = Board.new(watched)
-  _ = turns.wait_until_ready()  // If this is canceled, so is round 1.
+  _ = turns.wait_for_every_task()  // If this is canceled, so is round 1.
   report(zones.startup_lines())
 
   // Each start is worked out from the last, and not from the clock, so that delays don't add up.
@@ -74,5 +74,5 @@ fn run_round(sensors: [Text], config: Config, round: Int, start: MonotonicTime) 
   if timing.sleep_until(start) is not :woke { return none }
   deadline = start + config.period
   next_deadline = if round < config.rounds { deadline + config.period } else { none }
-  polling.poll(sensors, round, deadline, next_deadline)
+  polling.poll(sensors, round, deadline, next_deadline) catch _ { none }
 }

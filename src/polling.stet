@@ -1,59 +1,93 @@
 // Each round's calls: all at once, each with one retry after a pause, under one deadline.
 //
-// One round's deadline is the next one's start, so whatever is done then makes a call late (P5).
-// That's why each sensor keeps its task from round to round, and why those that replied are called
-// again before any pending call is canceled, and before the round is judged.
+// Each sensor keeps one task for the whole run. In each round, that task takes a turn, makes the
+// sensor's calls, and records their outcome on the round's sheet.
+//
+// If every outcome is in before the deadline, the round is judged at once, and the next one starts
+// when its time comes. Otherwise the round ends at the very moment when the next should start, and
+// whatever is done first makes a call late (P5). So a deadline takes these steps, in this order:
+//
+// 1. The sensors that replied are called for the next round.
+// 2. The rest are overdue, and go in batches, with the longest silent last. Each has its pending
+//    call or pause canceled, records `timeout`, and is called for the next round.
+// 3. The outcomes of the round that has ended are returned, to be judged.
+//
+// At the last round's deadline, the pending calls are canceled all together, and none is made.
 import tasks
 import ./anemometers { Anemometers }
 import ./rules { Outcome }
-import ./tally { Tally }
+import ./tally { Tally, round_complete }
 import ./timing
 import ./turns { Turns }
 
 // Each sensor's outcome, by its name.
 pub type Outcomes = Map<Text, Outcome>
 
-const round_complete = tasks.Notify.new()
+pub data Canceled {}
 
-// Starts a round, unless it's under way, and returns as soon as every sensor has an outcome. If
-// that takes until the deadline, it also starts the next round, if there is one. Returns none if
-// the caller is canceled. `serve` has to be running meanwhile.
+// Canceling a call takes time. Other tasks get to run after this many, so that a sensor that has
+// failed in the new round isn't kept waiting for its retry.
+const overdue_batch_size = 128
+
+// Sees a round through, and returns as soon as every sensor has an outcome. `serve` has to be
+// running meanwhile.
 pub fn poll(
   sensors: [Text],
   round: Int,
   deadline: MonotonicTime,
   next_deadline: MonotonicTime?,
-) -> Outcomes? {
+) -> Outcomes {
   // The outcomes are those on this round's sheet, and each is filed under its own sensor's name.
-  claim if result is some(outcomes) and sensors.all_distinct(sensor => sensor) {
-    last Tally.close(round) returned found
-      and every position, sensor in sensors { outcomes.get(sensor) == found[position] }
+  claim if succeeds and sensors.all_distinct(sensor => sensor) {
+    last Tally.close(round) returned found and is_filed_by_name(result, sensors, found)
   }
 
-  if not Tally.is_open(round) {
-    Tally.open(round, deadline)
-    if not turns.give_to_all(has_replied: List.filled(sensors.size, true)) { return none }
-  }
+  if not Tally.is_open(round) { start_round(round, deadline) }  // The round before ended early.
+  wait_for_outcomes(round, deadline)
+  if Clock.monotonic() >= deadline { pass_deadline(round, next_deadline) }
+  if tasks.is_canceled() { fail Canceled {} }
+  file_by_name(sensors, Tally.close(round))
+}
 
+// Steps 1 and 2 above. Unless the round before has reached its deadline, no sensor is overdue.
+fn start_round(round: Int, deadline: MonotonicTime) {
+  Tally.open(round, deadline)
+  (idle, overdue) = Turns.reorder()
+  give_turns(idle)
+  for batch in overdue.chunks(overdue_batch_size) { give_turns(batch) }
+}
+
+// Cancels whatever these sensors have pending, and waits until each has begun its next call.
+fn give_turns(positions: [Int]) {
+  Turns.cancel_and_give(positions)
+  if not turns.wait_until_all_taken() { fail Canceled {} }
+}
+
+// Waits until the round has every outcome, or until its deadline if that comes first.
+fn wait_for_outcomes(round: Int, deadline: MonotonicTime) {
   while not Tally.is_complete(round) and Clock.monotonic() < deadline {
     _ = tasks.cancel_on_wake(round_complete, () => timing.sleep_until(deadline))
-    if tasks.is_canceled() { return none }
+    if tasks.is_canceled() { fail Canceled {} }
+  }
+}
+
+// Cancels the round's pending calls, and waits for their timeouts to be recorded.
+fn pass_deadline(round: Int, next_deadline: MonotonicTime?) {
+  match next_deadline {
+    some(next) => start_round(round + 1, next)
+    none => Turns.cancel_all()
   }
 
-  if Clock.monotonic() >= deadline {
-    if next_deadline is some(next) {
-      Tally.open(round + 1, next)
-      if not turns.give_to_all(has_replied: Tally.replies(round)) { return none }
-    } else {
-      Turns.ring_all()
-    }
+  if not round_complete.wait_until(() => Tally.is_complete(round)) { fail Canceled {} }
+}
 
-    _ = round_complete.wait_until(() => Tally.is_complete(round))
-  }
+spec fn is_filed_by_name(outcomes: Outcomes, sensors: [Text], found: [Outcome]) -> Bool {
+  every position, sensor in sensors { outcomes.get(sensor) == found[position] }
+}
 
-  if tasks.is_canceled() { return none }
+fn file_by_name(sensors: [Text], found: [Outcome]) -> Outcomes {
+  claim if sensors.all_distinct(sensor => sensor) { is_filed_by_name(result, sensors, found) }
 
-  found = Tally.close(round)
   var outcomes = Outcomes()
   for position, sensor in sensors { outcomes[sensor] = found[position] }
   outcomes
@@ -93,12 +127,14 @@ fn serve_sensor(sensor: Str, position: Int, pause: Duration) {
 
   bell = Turns.check_in(position)
   var round = 0
-  while turns.wait_for(position, bell) {
+  while turns.take_next(position, bell) {
     round += 1
     deadline = Tally.deadline_of(round)
+
+    // A call that's still pending when the bell rings is canceled, and its outcome is `timeout`.
     outcome = tasks.cancel_on_wake(bell, () => poll_sensor(sensor, deadline, pause))
+    if outcome is not :timeout { Turns.note_reply(position) }
     Tally.record(round, position, outcome)
-    if Tally.is_complete(round) { round_complete.wake_all() }
   }
 }
 

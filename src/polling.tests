@@ -26,7 +26,7 @@ fn poll_rounds(sensors: [Text], time_limits: [Duration]) -> List<Round> {
     began = Clock.monotonic()
     deadline = began + time_limits[index]
     next_deadline = time_limits.get(index + 1).map(limit => max(began, deadline) + limit)
-    outcomes = poll(sensors, index + 1, deadline, next_deadline) else panic("nothing cancels it")
+    outcomes = poll(sensors, index + 1, deadline, next_deadline)
     Round { outcomes: outcomes.values(), took: Clock.monotonic() - began }
   })
 }

@@ -1,12 +1,16 @@
 // Where the sensors' tasks leave their outcomes for the monitor. A round can start before the last
 // one's outcomes are all in, so each round has its own sheet. Sensors go by their positions.
+import tasks { Notify }
 import ./rules { Outcome }
+
+// It's woken when a sheet gets its last outcome.
+pub const round_complete = Notify.new()
 
 pub type Sheets { sensor_count: Size, by_round: Map<Int, Sheet> = Map() }
 
 type Sheet { deadline: MonotonicTime, outcomes: List<Outcome?>, missing: Int }
 
-pub shared port Tally = Sheets { open, is_open, deadline_of, record, is_complete, replies, close }
+pub shared port Tally = Sheets { open, is_open, deadline_of, record, is_complete, close }
 
 // What's on a round's sheet, if it's open.
 spec fn Sheets.entries(self, round: Int) -> [Outcome?] {
@@ -48,14 +52,10 @@ fn Sheets.record(edit self, round: Int, position: Int, outcome: Outcome) {
   edit sheet = @by_round[round]
   sheet.outcomes[position] = outcome
   sheet.missing -= 1
+  if sheet.missing == 0 { round_complete.wake_all() }
 }
 
 fn Sheets.is_complete(self, round: Int) -> Bool { @by_round[round].missing == 0 }
-
-// Whether each sensor has answered or failed in time.
-fn Sheets.replies(self, round: Int) -> List<Bool> {
-  @by_round[round].outcomes.map(entry => entry is some(:answered(_, _) | :failed))
-}
 
 fn Sheets.close(edit self, round: Int) -> List<Outcome> {
   claim result.size == (old self).entries(round).size
