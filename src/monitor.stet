@@ -1,11 +1,8 @@
 // Runs the rounds on their schedule.
-import tasks
 import ./board { Board }
-import ./polling { Outcomes }
+import ./polling { Outcomes, Poll }
 import ./site { Config, Site }
-import ./tally { Sheets, Tally }
 import ./timing
-import ./turns { Roster, Turns }
 
 // Passes each group of output lines to `report`. If it's canceled, it discards the round that's
 // under way and stops every zone. It does the same if `should_stop` says so, which it asks just
@@ -38,25 +35,25 @@ pub fn watch(watched: Site, report: fn(Text), should_stop: fn() -> Bool) {
     ending.rounds_judged() == watched.config.rounds or ending.is_all_stopped()
   }
 
-  sensors = watched.zoned_sensors()
-  with Tally = Sheets.new(sensors.size), Turns = Roster.new(sensors.size) {
-    tasks.cancel_when(
-      () => run_rounds(sensors, watched, report, should_stop),
-      () => polling.serve(sensors, watched.pause),
-    )
-  }
+  var zones = Board.new(watched)
+  polling.with_sensors(watched.zoned_sensors(), watched.pause, poll => {
+    run_rounds(edit zones, watched.config, poll, report, should_stop)
+  })
 }
 
-fn run_rounds(sensors: [Text], watched: Site, report: fn(Text), should_stop: fn() -> Bool) {
-  config = watched.config
-  var zones = Board.new(watched)
-  _ = turns.wait_for_every_task()  // If this is canceled, so is round 1.
+fn run_rounds(
+  edit zones: Board,
+  config: Config,
+  poll: Poll,
+  report: fn(Text),
+  should_stop: fn() -> Bool,
+) {
   report(zones.startup_lines())
 
   // Each start is worked out from the last, and not from the clock, so that delays don't add up.
   var start = Clock.monotonic()
   for round in 1..=config.rounds {
-    if run_round(sensors, config, round, start) is some(outcomes) and not should_stop() {
+    if run_round(poll, config, round, start) is some(outcomes) and not should_stop() {
       report(zones.judge(round, outcomes))
     } else {
       report(zones.shut_down(round))
@@ -70,9 +67,9 @@ fn run_rounds(sensors: [Text], watched: Site, report: fn(Text), should_stop: fn(
 }
 
 // Waits for the round's start and polls the sensors. Returns none if it's canceled meanwhile.
-fn run_round(sensors: [Text], config: Config, round: Int, start: MonotonicTime) -> Outcomes? {
+fn run_round(poll: Poll, config: Config, round: Int, start: MonotonicTime) -> Outcomes? {
   if timing.sleep_until(start) is not :woke { return none }
   deadline = start + config.period
   next_deadline = if round < config.rounds { deadline + config.period } else { none }
-  polling.poll(sensors, round, deadline, next_deadline) catch _ { none }
+  poll(round, deadline, next_deadline) catch _ { none }
 }

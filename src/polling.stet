@@ -16,22 +16,39 @@
 import tasks
 import ./anemometers { Anemometers }
 import ./rules { Outcome }
-import ./tally { Tally, round_complete }
+import ./tally { Sheets, Tally, round_complete }
 import ./timing
-import ./turns { Turns }
+import ./turns { Roster, Turns }
 
 // Each sensor's outcome, by its name.
 pub type Outcomes = Map<Text, Outcome>
 
 pub data Canceled {}
 
+// `poll`, for the sensors that `with_sensors` has started.
+pub type Poll =
+  fn(round: Int, deadline: MonotonicTime, next_deadline: MonotonicTime?) -> Outcomes fails Canceled
+
 // Canceling a call takes time. Other tasks get to run after this many, so that a sensor that has
 // failed in the new round isn't kept waiting for its retry.
 const overdue_batch_size = 128
 
-// Sees a round through, and returns as soon as every sensor has an outcome. `serve` has to be
-// running meanwhile.
-pub fn poll(
+// Starts the sensors' tasks, and keeps them for as long as `work` runs.
+pub fn with_sensors(sensors: [Text], pause: Duration, work: fn(Poll)) {
+  with Tally = Sheets.new(sensors.size), Turns = Roster.new(sensors.size) {
+    tasks.cancel_when(
+      () => {
+        _ = turns.wait_for_every_task()  // If this is canceled, so is round 1.
+        work((round, deadline, next_deadline) => poll(sensors, round, deadline, next_deadline))
+      },
+      () => serve(sensors, pause),
+    )
+  }
+}
+
+// Sees a round through, and returns as soon as every sensor has an outcome. The last round has no
+// `next_deadline`.
+fn poll(
   sensors: [Text],
   round: Int,
   deadline: MonotonicTime,
@@ -94,7 +111,7 @@ fn file_by_name(sensors: [Text], found: [Outcome]) -> Outcomes {
 }
 
 // Makes the calls of each round that `poll` starts, until it's canceled.
-pub fn serve(sensors: [Text], pause: Duration) {
+fn serve(sensors: [Text], pause: Duration) {
   // R2 and R14: each sensor has one task, at its own position, and they all get the same pause.
   claim serve_sensor.calls.size == sensors.size
   claim every position, sensor in sensors { serve_sensor(sensor, position) called }

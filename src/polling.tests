@@ -1,8 +1,6 @@
 import sim
 import ./player { Player, Playlist }
 import ./scenario
-import ./tally { Sheets }
-import ./turns { Roster }
 
 data Round { outcomes: List<Outcome>, took: Duration }
 
@@ -14,37 +12,48 @@ fn play(scripts: [Str], time_limits: [Duration], pause: Duration = 0s) -> List<R
   var text = "config 1 600 150 100 1 5000\nzone a {sensors.join(" ")}\n"
   for index, steps in scripts { text.add("sensor {sensors[index]} {steps}\n") }
   parsed = scenario.parse(text)
+  var rounds = List<Round>()
   with Playlist = copy parsed.scripts, Anemometers = Player {} {
-    with Tally = Sheets.new(sensors.size), Turns = Roster.new(sensors.size) {
-      tasks.cancel_when(() => poll_rounds(sensors, time_limits), () => serve(sensors, pause))
-    }
+    with_sensors(sensors, pause, poll_round => rounds = poll_rounds(poll_round, time_limits))
   }
+
+  rounds
 }
 
-fn poll_rounds(sensors: [Text], time_limits: [Duration]) -> List<Round> {
+fn poll_rounds(poll_round: Poll, time_limits: [Duration]) -> List<Round> {
   List.filled_by(time_limits.size, index => {
     began = Clock.monotonic()
     deadline = began + time_limits[index]
     next_deadline = time_limits.get(index + 1).map(limit => max(began, deadline) + limit)
-    outcomes = poll(sensors, index + 1, deadline, next_deadline)
+    outcomes = poll_round(index + 1, deadline, next_deadline)
     Round { outcomes: outcomes.values(), took: Clock.monotonic() - began }
   })
 }
 
-fn poll_one(steps: Str) -> (Outcome, Duration) {
-  round = play([steps], [600ms])[0]
+// One sensor's outcome in a round of 600 ms, and how long the round took.
+fn poll_one(steps: Str, pause: Duration) -> (Outcome, Duration) {
+  round = play([steps], [600ms], pause)[0]
   (round.outcomes[0], round.took)
 }
 
 test poll_one {
-  "599:10:0"                 => (:answered(10, 0ms), 599ms)
-  "600:10:0"                 => (:timeout, 600ms)
-  "silent 0:10:0"            => (:timeout, 600ms)
-  "100:fail 200:120:0"       => (:answered(120, 0ms), 300ms)
-  "100:fail 200:fail 0:10:0" => (:failed, 300ms)
-  "400:fail 400:10:0"        => (:timeout, 600ms)
-  "300:fail 300:fail"        => (:timeout, 600ms)
-  "0:10:5001 0:10:0"         => (:answered(10, 5001ms), 0ms)
+  "599:10:0", 0ms                 => (:answered(10, 0ms), 599ms)
+  "600:10:0", 0ms                 => (:timeout, 600ms)
+  "silent 0:10:0", 0ms            => (:timeout, 600ms)
+  "100:fail 200:120:0", 0ms       => (:answered(120, 0ms), 300ms)
+  "100:fail 200:fail 0:10:0", 0ms => (:failed, 300ms)
+  "400:fail 400:10:0", 0ms        => (:timeout, 600ms)
+  "300:fail 300:fail", 0ms        => (:timeout, 600ms)
+  "0:10:5001 0:10:0", 0ms         => (:answered(10, 5001ms), 0ms)
+  "100:fail 100:50:7", 300ms      => (:answered(50, 7ms), 500ms)
+  "100:fail 0:50:0", 1ms          => (:answered(50, 0ms), 101ms)
+  "299:fail 0:50:0", 300ms        => (:answered(50, 0ms), 599ms)
+  "300:fail 0:50:0", 300ms        => (:timeout, 600ms)
+  "100:fail 200:50:0", 300ms      => (:timeout, 600ms)
+  "0:fail 0:50:0", 200h           => (:timeout, 600ms)
+  "50:fail 50:fail 0:50:0", 100ms => (:failed, 200ms)
+  "0:50:5001 0:50:0", 300ms       => (:answered(50, 5001ms), 0ms)
+  "600:fail 0:50:0", 300ms        => (:timeout, 600ms)
 }
 
 test "sensors are called at once, and the round ends with the last answer" {
@@ -72,23 +81,6 @@ test "a round that starts past its deadline spends a step, and doesn't count the
   rounds = play(["0:10:0 0:200:0"], [-1s, 600ms])
   expect rounds[0].outcomes == [:timeout]
   expect rounds[1].outcomes == [:answered(200, 0ms)]
-}
-
-fn poll_with_pause(steps: Str, pause: Duration) -> (Outcome, Duration) {
-  round = play([steps], [600ms], pause)[0]
-  (round.outcomes[0], round.took)
-}
-
-test poll_with_pause {
-  "100:fail 100:50:7", 300ms      => (:answered(50, 7ms), 500ms)
-  "100:fail 0:50:0", 1ms          => (:answered(50, 0ms), 101ms)
-  "299:fail 0:50:0", 300ms        => (:answered(50, 0ms), 599ms)
-  "300:fail 0:50:0", 300ms        => (:timeout, 600ms)
-  "100:fail 200:50:0", 300ms      => (:timeout, 600ms)
-  "0:fail 0:50:0", 200h           => (:timeout, 600ms)
-  "50:fail 50:fail 0:50:0", 100ms => (:failed, 200ms)
-  "0:50:5001 0:50:0", 300ms       => (:answered(50, 5001ms), 0ms)
-  "600:fail 0:50:0", 300ms        => (:timeout, 600ms)
 }
 
 test "each sensor's pause is its own" {
@@ -135,14 +127,15 @@ test "a round wakes shortly before its deadline, even if every sensor is silent"
   expect 59_950 <= finished.sum(call => call.args.time.ms()) <= 60_000
 }
 
-fn finished_sleeps() -> Int { Timer.sleep.calls.count(call => call.result == :woke) }
+// How many sleeps run to their end in one sensor's round. `calls` is never reset during a test.
+fn wakings(steps: Str, pause: Duration) -> Int {
+  earlier = Timer.sleep.calls.size
+  _ = poll_one(steps, pause)
+  Timer.sleep.calls[earlier..].count(call => call.result == :woke)
+}
 
 test "P5: a late or pausing sensor wakes no more often in its round than a silent one" {
-  _ = play(["silent"], [600ms])
-  when_silent = finished_sleeps()
-  _ = play([each("610:0:0", "660:fail")], [600ms])
-  expect finished_sleeps() == 2 * when_silent
-
-  _ = play(["0:fail"], [600ms], pause: each(610ms, 200h))
-  expect finished_sleeps() == 3 * when_silent + 1  // The failure is one.
+  when_silent = wakings("silent", 0ms)
+  expect wakings(each("610:0:0", "660:fail"), 0ms) == when_silent
+  expect wakings("0:fail", each(610ms, 200h)) == when_silent + 1  // The failure is one.
 }
