@@ -8,6 +8,53 @@ import ./model { Case, Limits, Step }
 import ./player { Player, Playlist }
 import ./scenario
 
+// Plays the steps, and keeps the core busy for this long after each call that's canceled.
+data TestPlayer { cancel_time: Duration }
+
+TestPlayer is Anemometers {
+  fn read(self, sensor: Str) -> Anemometers.read {
+    reply = with Anemometers = Player {} { Anemometers.read(sensor) }
+    if @cancel_time > 0s and reply is :timed_out | :canceled { Timer.block_core(@cancel_time) }
+    reply
+  }
+}
+
+// A group of lines that the monitor reported, and how long that was after it began.
+data Report { at: Duration, lines: Text }
+
+// `next_steps` has the step that each sensor would have played next.
+data Rehearsal { reports: List<Report>, next_steps: Map<Text, player.Step> }
+
+fn Rehearsal.output(self) -> Text { @reports.map(report => report.lines).join("") }
+fn Rehearsal.times(self) -> List<Duration> { @reports.map(report => report.at) }
+
+// Watches a scenario to its end. `after_report` may hold the monitor up.
+fn rehearse(text: Str, cancel_time: Duration, after_report: fn(Str)) -> Rehearsal {
+  sim.set_max_delay(0ms)
+  parsed = scenario.parse(text)
+  began = Clock.monotonic()
+  var reports = List<Report>()
+  with Playlist = copy parsed.scripts, Anemometers = TestPlayer { cancel_time } {
+    watch(
+      parsed.site,
+      lines => {
+        reports.push(Report { at: Clock.monotonic() - began, lines })
+        after_report(lines)
+      },
+      () => false,
+    )
+
+    names = parsed.scripts.steps.keys()
+    Rehearsal { reports, next_steps: Map.of(names, name => (name, Playlist.spend_step(name))) }
+  }
+}
+
+fn rehearsal_of(text: Str) -> Rehearsal {
+  rehearse(text, cancel_time: 0s, after_report: _ => {})
+}
+
+fn output_of(text: Str) -> Text { rehearsal_of(text).output() }
+
 // These small cases shrink well. They have PERIOD 600, STOP 150, CALM 100 and MAXAGE 5000.
 table Delay   | ms: Int {
   instant     | 0
@@ -36,17 +83,6 @@ fn step_of(call: Call) -> Step {
     :too_old => :answer(delay, 150, 5001)
     :failure => :failure(delay)
   }
-}
-
-fn output_of(text: Str) -> Text {
-  sim.set_max_delay(0ms)
-  parsed = scenario.parse(text)
-  var output = ""
-  with Playlist = copy parsed.scripts, Anemometers = Player {} {
-    watch(parsed.site, lines => output.add(lines), () => false)
-  }
-
-  output
 }
 
 test "the output matches the model's" (need: Need, starts_calm: Bool, x: Calls, y: Calls) {
@@ -148,46 +184,25 @@ test "P4: answers give the same output in every order, and in ties" {
 }
 
 test "rounds keep to their schedule, and are reported as soon as they have every result" {
-  sim.set_max_delay(0ms)
-  parsed = scenario.parse(
+  run = rehearsal_of(
     "config 3 600 150 100 1 0\nzone a s\nsensor s 250:0:0 silent 100:0:0\nsensor spare 1:fail"
   )
 
-  began = Clock.monotonic()
-  var times = List<Duration>()
-  with Playlist = copy parsed.scripts, Anemometers = Player {} {
-    watch(parsed.site, _ => times.push(Clock.monotonic() - began), () => false)
-    expect Playlist.spend_step("spare") == :failure(1ms)  // It's in no zone, so it wasn't called.
-  }
-
-  expect times == [0ms, 250ms, 1200ms, 1300ms, 1300ms]
+  expect run.times() == [0ms, 250ms, 1200ms, 1300ms, 1300ms]
+  expect run.next_steps["spare"] == :failure(1ms)  // It's in no zone, so it wasn't called.
 }
 
 // Draws a scenario, and compares its output, and when each round is judged, with the model's.
 fn expect_model_timing(seed: u32) {
   var rng = random.new(seed)
   case = cases.draw(edit rng)
-  parsed = scenario.parse(case.file())
-  began = Clock.monotonic()
-  var times = List<Int>(), output = ""
-  with Playlist = copy parsed.scripts, Anemometers = Player {} {
-    watch(
-      parsed.site,
-      lines => {
-        times.push((Clock.monotonic() - began).ms())
-        output.add(lines)
-      },
-      () => false,
-    )
-  }
-
+  run = rehearsal_of(case.file())
   judged = case.rounds().map(round => round.judged_at)
-  expect times == [0] + judged + judged.last_items(1)
-  expect output == case.output()
+  expect run.times().map(time => time.ms()) == [0] + judged + judged.last_items(1)
+  expect run.output() == case.output()
 }
 
 test "P5: every round is judged when the model says, in any order of tasks" (seed: u32) {
-  sim.set_max_delay(0ms)
   simulate(only: [], () => expect_model_timing(seed))
 }
 
@@ -203,27 +218,19 @@ LateTimer is Timer {
 }
 
 test "a timer that overruns long waits changes no line, and delays no round" (seed: u32) {
-  sim.set_max_delay(0ms)
   with Timer = LateTimer {} { expect_model_timing(seed) }
 }
 
 test "a stall doesn't move the schedule" {
-  sim.set_max_delay(0ms)
-  parsed =
-    scenario.parse("config 4 600 150 100 1 0\nzone a s\nsensor s 0:0:0 0:0:0 400:0:0 100:0:0")
-  began = Clock.monotonic()
-  var output = ""
-  with Playlist = copy parsed.scripts, Anemometers = Player {} {
-    watch(
-      parsed.site,
-      lines => {
-        for line in lines.lines() { output.add("{(Clock.monotonic() - began).ms()}: {line}\n") }
+  text = "config 4 600 150 100 1 0\nzone a s\nsensor s 0:0:0 0:0:0 400:0:0 100:0:0"
+  run = rehearse(text, cancel_time: 0s, after_report: lines => {
+    // This misses all of round 2, and leaves round 3 too little time.
+    if lines == "1 CLEAR a\n" { _ = Timer.sleep(1500ms) }
+  })
 
-        // This misses all of round 2, and leaves round 3 too little time.
-        if lines == "1 CLEAR a\n" { _ = Timer.sleep(1500ms) }
-      },
-      () => false,
-    )
+  var output = ""
+  for report in run.reports {
+    for line in report.lines.lines() { output.add("{report.at.ms()}: {line}\n") }
   }
 
   expect output == """
@@ -261,35 +268,10 @@ test "an answer or a retry that's lost to a stall stops the zone, and may then l
     == "0 STOP a startup\n1 CLEAR a\n2 STOP a s=timeout\n3 CLEAR a\nEND a open\n"
 }
 
-// Plays the steps, but each call that's canceled keeps the core busy for a millisecond, as a few
-// thousand of them do on a real machine.
-data SlowToCancel {}
-
-SlowToCancel is Anemometers {
-  fn read(self, sensor: Str) -> Anemometers.read {
-    reply = with Anemometers = Player {} { Anemometers.read(sensor) }
-    if reply is :timed_out | :canceled { Timer.block_core(1ms) }
-    reply
-  }
-}
-
-// The output on a machine where it takes time to cancel a call, and to judge a round.
+// The output on a machine where it takes time to judge a round, and as long to cancel one call as
+// it takes a real machine to cancel a few thousand.
 fn output_on_slow_machine(text: Str, judging_time: Duration = 0s) -> Text {
-  sim.set_max_delay(0ms)
-  parsed = scenario.parse(text)
-  var output = ""
-  with Playlist = copy parsed.scripts, Anemometers = SlowToCancel {} {
-    watch(
-      parsed.site,
-      lines => {
-        output.add(lines)
-        Timer.block_core(judging_time)
-      },
-      () => false,
-    )
-  }
-
-  output
+  rehearse(text, cancel_time: 1ms, after_report: _ => Timer.block_core(judging_time)).output()
 }
 
 test "P5: answers in a round's last millisecond count beside a silent or late sensor" {
@@ -377,18 +359,14 @@ test "P5: a retry doesn't wait until every silent sensor's call has been cancele
 }
 
 test "a machine that's rounds behind still calls each sensor once a round, and no more" {
-  sim.set_max_delay(0ms)
+  (count, cancel_time) = each((300, 1ms), (3, 100ms))  // A few sensors get tried in more orders.
   text = """
     config 4 100 150 100 1 0
-    {silent_sensors(300)}
+    {silent_sensors(count)}
     zone a s
     sensor s 0:0:0 silent 0:0:0 99:0:0 1:fail
     """
-  parsed = scenario.parse(text)
-  with Playlist = copy parsed.scripts, Anemometers = SlowToCancel {} {
-    var output = ""
-    simulate(only: [], () => watch(parsed.site, lines => output.add(lines), () => false))
-    expect output.ends_with("1 CLEAR a\n2 STOP a s=timeout\nEND a stopped\nEND quiet stopped\n")
-    expect Playlist.spend_step("s") == :failure(1ms)
-  }
+  run = simulate(only: [], () => rehearse(text, cancel_time, _ => {}))
+  expect run.output().ends_with("1 CLEAR a\n2 STOP a s=timeout\nEND a stopped\nEND quiet stopped\n")
+  expect run.next_steps["s"] == :failure(1ms)
 }
