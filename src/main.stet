@@ -60,13 +60,17 @@ fn main() -> u8 {
       load,
       () => die_at_signal(signals),
     ) catch refusal {
-      tasks.cancel_when(() => report_refusal(refusal), () => die_at_signal(signals))
+      tasks.cancel_when(
+        () => streams.print_error(refusal.message, when_full: :wait),
+        () => die_at_signal(signals),
+      )
       return refusal.exit_code
     }
 
     with Playlist = take scripts, Anemometers = Player {}, Stdout = streams.Output.new() {
       session.run(site, signals) catch _ {
-        report_lost_output()
+        // After `2>&1`, standard error has the same stuck reader, so this doesn't wait.
+        streams.print_error("cannot write", when_full: :drop)
         tasks.quit(1)
       }
 
@@ -90,20 +94,4 @@ fn die_at_signal(signals: SignalQueue) {
   signal = signals.next() else return
   Signals.exit_with_signal(signal)
   tasks.quit(signal.exit_code())
-}
-
-// Waits for a slow reader, unless it's canceled.
-fn report_refusal(refusal: Refusal) {
-  match Exec.standard_stream(:error) {
-    :ok(stderr) => _ = streams.write_all(stderr, "{refusal.message}\n")
-    :failed(_) => Log.line("{refusal.message}")
-  }
-}
-
-// After `2>&1`, standard error has the same stuck reader, so this doesn't wait.
-fn report_lost_output() {
-  match Exec.standard_stream(:error) {
-    :ok(stderr) => _ = streams.write_now(stderr, "cannot write\n")
-    :failed(_) => Log.line("cannot write")
-  }
 }

@@ -5,14 +5,10 @@ import sockets { SignalQueue }
 import tasks
 import ./monitor
 import ./site { Site }
+import ./streams { OutputLost }
 
 // How long the reader gets to take the last lines, out of the second that P6 allows.
 const shutdown_grace = 500ms
-
-// On Linux, a pipe takes a write of up to this many bytes whole or not at all.
-const max_atomic_write = 4096
-
-pub data OutputLost {}
 
 shared port Unprinted = queue.Queue<Text> { handle }
 
@@ -57,24 +53,6 @@ fn enqueue(lines: Text) {
 }
 
 fn print_all() {
-  while queue.pop(unprinted) is :ok(lines) { print_lines(lines) }
+  while queue.pop(unprinted) is :ok(lines) { streams.print_lines(lines) }
   if tasks.is_canceled() { fail OutputLost {} }
-}
-
-// Writes pieces that a pipe won't split, so that output that's cut off still ends with a whole
-// line. Cut short, one zone's name could read as another's.
-fn print_lines(lines: [u8]) {
-  var rest = lines
-  while not rest.is_empty() {
-    last_newline = rest.first_items(max_atomic_write).find_last('\n')
-      else rest.find('\n')
-      else panic("every line ends in LF")
-
-    // io.write_stdout would go on waiting for 2 s after a cancel.
-    if Stdout.write_unbuffered(rest[..last_newline + 1], more_ms: 0) is not :done {
-      fail OutputLost {}
-    }
-
-    rest = rest[last_newline + 1..]
-  }
 }
