@@ -1,6 +1,8 @@
 // windwatch FILE
 //
 // Rehearses the wind alarms of the scenario in FILE.
+part routes
+
 import cores
 import io
 import sockets { SignalQueue, Signals }
@@ -16,35 +18,6 @@ import ./streams
 import ./tally { Tally }
 import ./timing
 
-// Nothing is polled or printed until the whole file has been accepted, and it's that site that's
-// watched.
-claim never uses Console except [session.run]
-claim never uses Stdout except [session.run]
-claim never uses Player.read except [polling.poll_sensor]
-claim never uses polling.poll_sensor except [polling.serve_sensor]
-claim never uses polling.serve_sensor except [polling.serve]
-claim never uses polling.serve except [monitor.watch]
-claim never uses polling.poll except [monitor.watch]
-claim never uses Tally.record except [polling.serve_sensor]
-claim never uses Tally except [polling.poll, polling.serve_sensor]
-claim before session.run(_, _) { scenario.parse returned _ }
-claim before Exec.standard_stream(stream) { stream is :error or scenario.parse returned _ }
-
-claim before monitor.watch(watched, _, _) {
-  any scenario.parse(_) returned parsed { parsed.site == watched }
-}
-
-// A plain long sleep would make a round or an answer late.
-claim never uses Timer except [timing.sleep_until]
-
-// P6: while standard error is stuck, these block the whole core, and no signal is heeded. So
-// they're only for when there's no other way to reach it.
-claim never uses Stderr
-claim before Log.line(_) { Exec.standard_stream(:error) returned :failed(_) }
-
-// Any other write to a stream could have the terminal suspend the program.
-claim never uses Net.write except [streams.write_now]
-
 table Refusal | exit_code: u8 | message: Literal {
   usage       | 2             | "usage"
   unreadable  | 3             | "cannot read"
@@ -52,6 +25,17 @@ table Refusal | exit_code: u8 | message: Literal {
 }
 
 fn main() -> u8 {
+  // Nothing is polled or printed until the whole file has been accepted, and it's that site that's
+  // watched.
+  claim before session.run(_, _) { scenario.parse returned _ }
+  claim before Exec.standard_stream(stream) { stream is :error or scenario.parse returned _ }
+  claim before monitor.watch(watched, _, _) {
+    any scenario.parse(_) returned parsed { parsed.site == watched }
+  }
+
+  // P6: the log can keep a signal waiting, so it's only for when standard error can't be opened.
+  claim before Log.line(_) { Exec.standard_stream(:error) returned :failed(_) }
+
   // A script's background job starts with SIGINT ignored, and loses any that comes before this
   // line. until_signal would leave it ignored. receive_signals leaves only SIGHUP ignored, so a run
   // under nohup outlives its terminal.
@@ -64,6 +48,7 @@ fn main() -> u8 {
         () => streams.print_error(refusal.message, when_full: :wait),
         () => die_at_signal(signals),
       )
+
       return refusal.exit_code
     }
 
