@@ -69,7 +69,8 @@ test "P5: silent sensors delay no call or retry, and don't hold the round past i
 }
 
 test "a sensor that times out is called last, and gets its place back when it replies" {
-  _ = play(["silent 0:0:0 0:0:0", "0:0:0 0:0:0 0:0:0"], [600ms, 600ms, 600ms])
+  missed = each("silent", "600:0:0", "600:fail")
+  _ = play(["{missed} 0:0:0 0:0:0", "0:0:0 0:0:0 0:0:0"], [600ms, 600ms, 600ms])
   expect Anemometers.read.calls.map(call => call.args.sensor).join(" ") == "s0 s1 s1 s0 s0 s1"
 }
 
