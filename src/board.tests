@@ -11,7 +11,8 @@ fn round_of(x: Outcome, y: Outcome, z: Outcome) -> Outcomes {
 }
 
 fn board_of(take zones: List<Zone>, need: Int = 1) -> Board {
-  config = Config { rounds: 9, period: 1s, stop: 150, calm: 100, need, max_age: 5s }
+  rating = Rating { stop: 150, calm: 100, need }
+  config = Config { rounds: 9, period: 1s, rating, max_age: 5s }
   Board.new(Site { config, zones })
 }
 

@@ -1,7 +1,7 @@
 // Reads a scenario file.
 import ./anemometers { Reading }
 import ./player { Scripts, Step }
-import ./rules { MeanLimit, Rating }
+import ./rules { MeanLimit, Rating, Speed }
 import ./site { Config, Site, Zone }
 
 const max_number = 1_000_000_000
@@ -121,15 +121,17 @@ fn parse_config(fields: [Str]) -> Config {
   claim if succeeds {
     result.rounds == written(fields[0])
       and result.period == written(fields[1]) * 1ms
-      and result.stop == written(fields[2])
-      and result.calm == written(fields[3])
-      and result.need == written(fields[4])
+      and result.rating.stop == written(fields[2])
+      and result.rating.calm == written(fields[3])
+      and result.rating.need == written(fields[4])
+      and result.rating.sustained is none
       and result.max_age == written(fields[5]) * 1ms
   }
 
   [rounds, period, stop, calm, need, max_age] = fields.map(parse_number) else fail Malformed {}
-  if rounds < 1 or need < 1 or period < min_period_ms or calm >= stop { fail Malformed {} }
-  Config { rounds, period: period * 1ms, stop, calm, need, max_age: max_age * 1ms }
+  if rounds < 1 or period < min_period_ms { fail Malformed {} }
+  rating = checked_rating(stop, calm, need)
+  Config { rounds, period: period * 1ms, rating, max_age: max_age * 1ms }
 }
 
 fn parse_zone(name: Str, fields: [Str]) -> Zone {
@@ -181,14 +183,23 @@ fn parse_rating(zone: Str, fields: [Str]) -> (Text, Rating) {
 
   numbers = fields.map(parse_number)
   [stop, calm, need, ..] = numbers else fail Malformed {}
-  if need < 1 or calm >= stop { fail Malformed {} }
+  rating = checked_rating(stop, calm, need)
   sustained: MeanLimit? = match numbers[3..] {
     [] => none
     [mean, window] if calm < mean < stop and window >= 1 => MeanLimit { mean, window }
     else => fail Malformed {}
   }
 
-  (parse_name(zone), Rating { stop, calm, need, sustained })
+  (parse_name(zone), Rating { ..rating, sustained })
+}
+
+// The limits that a `config` line and a `rating` line both give.
+fn checked_rating(stop: Speed, calm: Speed, need: Int) -> Rating {
+  claim succeeds == (need >= 1 and calm < stop)
+  claim if succeeds { result == Rating { stop, calm, need } }
+
+  if need < 1 or calm >= stop { fail Malformed {} }
+  Rating { stop, calm, need }
 }
 
 fn parse_pause(fields: [Str]) -> Duration {

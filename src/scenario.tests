@@ -10,8 +10,8 @@ test "lines of every kind are read in any order" {
     "sensor s-1 5:10:20 7:fail silent\nzone a t s-1\n{config_line}sensor t\nzone t t\nsensor spare"
   )
 
-  expect parsed.site.config
-    == Config { rounds: 3, period: 300ms, stop: 150, calm: 100, need: 2, max_age: 5s }
+  rating = Rating { stop: 150, calm: 100, need: 2 }
+  expect parsed.site.config == Config { rounds: 3, period: 300ms, rating, max_age: 5s }
   expect parsed.site.zones
     == [Zone { name: "a", sensors: ["t", "s-1"] }, Zone { name: "t", sensors: ["t"] }]
 

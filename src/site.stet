@@ -1,14 +1,9 @@
 // What the monitor knows of a scenario, which is all of it but the steps.
-import ./rules { Rating, Speed }
+import ./rules { Rating }
 
-pub data Config {
-  rounds: Int,
-  period: Duration,
-  stop: Speed,
-  calm: Speed,
-  need: Int,
-  max_age: Duration,
-} where rounds >= 1 and need >= 1 and calm < stop
+// Its rating is for the zones that have none of their own.
+pub data Config { rounds: Int, period: Duration, rating: Rating, max_age: Duration }
+  where rounds >= 1 and rating.sustained is none
 
 pub data Zone { name: Text, sensors: List<Text> } where sensors.size > 0
 
@@ -19,17 +14,11 @@ pub data Site {
   pause: Duration = 0s,                // between a failed call and its retry
 }
 
-// R12: a zone's own rating, or else the config's limits.
+// R12: a zone's own rating, or else the config's.
 pub fn Site.rating_of(self, zone: Str) -> Rating {
-  claim match @ratings.get(zone) {
-    some(own) => result == own
-    none => result.stop == @config.stop
-      and result.calm == @config.calm
-      and result.need == @config.need
-      and result.sustained is none
-  }
+  claim result == if @ratings.get(zone) is some(own) { own } else { @config.rating }
 
-  @ratings.get(zone) else Rating { stop: @config.stop, calm: @config.calm, need: @config.need }
+  @ratings.get(zone) else @config.rating
 }
 
 // The sensors that are in some zone, once each.
