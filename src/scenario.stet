@@ -50,33 +50,24 @@ pub fn parse(contents: [u8]) -> Scenario {
   }
 
   text = contents.utf8() else fail Malformed {}
-  var configs = List<Config>(), zones = List<Zone>(), steps = Map<Text, Deque<Step>>()
-  var ratings = Map<Text, Rating>(), pause: Duration? = none
+  var configs = List<Config>(), pauses = List<Duration>(), zones = List<Zone>()
+  var ratings = Map<Text, Rating>(), steps = Map<Text, Deque<Step>>()
   for line in text.lines() {
-    invariant configs.size == parse_config.calls.size
+    invariant configs.size == parse_config.calls.size and pauses.size == parse_pause.calls.size
     invariant every name, rating in ratings {
       any parse_rating(_, _) returned parsed { parsed.0 == name and parsed.1 == rating }
-    }
-
-    invariant match pause {
-      none => parse_pause.calls.size == 0
-      some(length) => parse_pause.calls.size == 1
-        and any parse_pause(_) returned parsed { parsed == length }
     }
 
     fields = line.split(' ').filter(field => not field.is_empty())
     match fields {
       [] => {}
       ["config", ..] => configs.push(parse_config(fields[1..]))
+      ["pause", ..] => pauses.push(parse_pause(fields[1..]))
       ["zone", name, ..] => zones.push(parse_zone(name, fields[2..]))
       ["rating", name, ..] => {
         (zone, rating) = parse_rating(name, fields[2..])
         if ratings.has(zone) { fail Malformed {} }
         ratings.put(zone, rating)
-      }
-      ["pause", ..] => {
-        if pause is not none { fail Malformed {} }
-        pause = parse_pause(fields[1..])
       }
       ["sensor", name, ..] => {
         if steps.has(name) { fail Malformed {} }
@@ -86,16 +77,31 @@ pub fn parse(contents: [u8]) -> Scenario {
     }
   }
 
-  [config] = configs else fail Malformed {}
-  zone_names = Set.of(zones.map(zone => zone.name))
-  if zone_names.size != zones.size { fail Malformed {} }
+  // Each of these three refuses a repeat.
+  config = at_most_one(configs) else fail Malformed {}
+  pause = at_most_one(pauses) else 0s
+  zone_names = at_most_one_of_each(zones.map(zone => zone.name))
+
   if not ratings.all((zone, _) => zone_names.has(zone)) { fail Malformed {} }
   if not zones.all(zone => zone.sensors.all(sensor => steps.has(sensor))) { fail Malformed {} }
   if zones.is_empty() { fail Malformed {} }
-  Scenario {
-    site: Site { config, zones, ratings, pause: pause else 0s },
-    scripts: Scripts { steps },
+  Scenario { site: Site { config, zones, ratings, pause }, scripts: Scripts { steps } }
+}
+
+fn at_most_one<T: Copy>(items: [T]) -> T? {
+  if items.size > 1 { fail Malformed {} }
+  items.first()
+}
+
+fn at_most_one_of_each(names: [Text]) -> Set<Text> {
+  claim succeeds == names.all_distinct(name => name)
+  claim if succeeds {
+    every name: Text { result.has(name) == names.has(name) }
   }
+
+  distinct = Set.of(names)
+  if distinct.size != names.size { fail Malformed {} }
+  distinct
 }
 
 spec fn written(field: Str) -> Int { value_of_digits(field, 10) }
@@ -149,7 +155,8 @@ fn parse_zone(name: Str, fields: [Str]) -> Zone {
   }
 
   sensors = fields.map(parse_name)
-  if sensors.is_empty() or not are_distinct(sensors) { fail Malformed {} }
+  if sensors.is_empty() { fail Malformed {} }
+  _ = at_most_one_of_each(sensors)
   Zone { name: parse_name(name), sensors }
 }
 
@@ -238,5 +245,3 @@ fn parse_number(field: Str) -> Int {
 }
 
 fn parse_duration(field: Str) -> Duration { parse_number(field) * 1ms }
-
-fn are_distinct(names: [Text]) -> Bool { Set.of(names).size == names.size }
