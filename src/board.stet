@@ -1,6 +1,5 @@
 // The state of every zone. Its methods return the lines to print.
-import ./polling { Outcomes }
-import ./rules { Rating, SensorResult, State, Streak }
+import ./rules { Outcomes, Rating, SensorResult, State, Streak }
 import ./site { Site, Zone }
 import ./weather { Weather, is_sustained, result_after }
 

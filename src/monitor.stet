@@ -1,6 +1,7 @@
 // Runs the rounds on their schedule.
 import ./board { Board }
-import ./polling { Outcomes, Poll }
+import ./polling { Poll }
+import ./rules { Outcomes }
 import ./site { Config, Site }
 import ./timing
 

@@ -15,13 +15,10 @@
 // At the last round's deadline, the pending calls are canceled all together, and none is made.
 import tasks
 import ./anemometers { Anemometers }
-import ./rules { Outcome }
+import ./rules { Outcome, Outcomes }
 import ./tally { Sheets, Tally, round_complete }
 import ./timing
 import ./turns { Roster, Turns }
-
-// Each sensor's outcome, by its name.
-pub type Outcomes = Map<Text, Outcome>
 
 pub data Canceled {}
 

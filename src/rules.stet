@@ -8,6 +8,9 @@ pub type Reason = timeout | failed | stale | wind | sustained
 // What one round found out from one sensor. It's the same for every zone.
 pub type Outcome = answered(speed: Speed, age: Duration) | failed | timeout
 
+// Each sensor's outcome in one round, by its name.
+pub type Outcomes = Map<Text, Outcome>
+
 // A sensor's mean speed over the last `window` rounds has to stay below `mean`.
 pub data MeanLimit { mean: Speed, window: Int } where window >= 1
 

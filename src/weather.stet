@@ -1,7 +1,6 @@
 // What the sensors have found so far, and what it means under a zone's limits. Every zone reads the
 // same Weather, and none changes it.
-import ./polling { Outcomes }
-import ./rules { Outcome, Rating, SensorResult, Speed }
+import ./rules { Outcome, Outcomes, Rating, SensorResult, Speed }
 import ./site { Site }
 import ./speed_log { SpeedLog, count_of, sum_of }
 
