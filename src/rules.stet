@@ -41,7 +41,9 @@ pub fn classify(
   claim (result is :unsafe(:wind)) == (age <= max_age and speed >= stop)
   claim (result is :breezy) == (age <= max_age and calm < speed < stop)
 
-  // A dangerous wind is never passed as safe, however old the reading is.
+  // A dangerous wind is never passed as safe, however old the reading is. This follows from the
+  // claims above, but they only restate R5, and would change along with it. This one names the
+  // harm, so it would still catch a new rule that was wrong.
   claim if speed >= stop { result is :unsafe(_) }
 
   if age > max_age { return :unsafe(:stale) }
@@ -87,7 +89,8 @@ pub fn advance(
 
   claim result.1 == if results.all(found => found is :calm) { streak + 1 } else { 0 }
 
-  // Whatever came before, nobody is left at work under an unsafe sensor.
+  // Whatever came before, nobody is left at work under an unsafe sensor. This too follows from the
+  // claims above, and stays so that no change to R7 or R8 can allow that harm.
   claim if result.0 is :open {
     every found in results { found is not :unsafe(_) }
   }
