@@ -174,7 +174,7 @@ cause one of those.
 - Under `stty tostop`, `kill` ends a run that's in the background, whether it began there or was
   suspended by Ctrl-Z (test/job_control.py).
 - A hang-up does just what SIGTERM does, and changes nothing if it was ignored at startup.
-  test/live.py closes a real terminal, with and without `nohup`.
+  test/hang_ups.py closes a real terminal, with and without `nohup`.
 - Output that's cut off in a pipe ends with a whole line.
 - Rounds, answers, pauses and deadlines keep their times however long PERIOD is. `slow/punctual.py`
   measures that in real time. It takes a minute, so run it by hand, with the built program's path in

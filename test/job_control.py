@@ -1,7 +1,6 @@
 #!/usr/bin/env python3
 """Tests the built program, $PROGRAM, as a job in a terminal. This script plays the shell."""
 import contextlib
-import fcntl
 import os
 import select
 import signal
@@ -10,10 +9,21 @@ import sys
 import termios
 import time
 
-STOP_SIGNALS = [signal.SIGINT, signal.SIGTERM, signal.SIGHUP]
-CALM = "config 9 60000 150 100 1 0\nzone a s\nsensor s 0:10:0\n"
+from harness import MANY_ZONES, STOP_SIGNALS, Terminal, cases, running, scenario_file, zone_lines
+
+CALM = ["config 9 60000 150 100 1 0", "zone a s", "sensor s 0:10:0"]
+MALFORMED = ["zone a ghost"]
 STARTED = "0 STOP a startup\n1 CLEAR a\n"
 SHUT_DOWN = "2 STOP a shutdown\nEND a stopped\n"
+
+# A shell leads a session of its own.
+if sys.argv[1:] != ["shell"]:
+    sys.exit(subprocess.run([sys.executable, __file__, "shell"], start_new_session=True).returncode)
+signal.signal(signal.SIGTTOU, signal.SIG_IGN)
+signal.signal(signal.SIGHUP, signal.SIG_IGN)  # The window closes as this script ends.
+TERMINAL = Terminal()
+TERMINAL.take_control()
+WINDOW, DEVICE = TERMINAL.window.fileno(), TERMINAL.device.fileno()
 
 
 def set_tostop(is_on):
@@ -30,19 +40,14 @@ def job(scenario, place, tostop=True, **streams):
         os.setpgid(0, 0)
         if place == "fg":
             os.tcsetpgrp(DEVICE, os.getpid())
-        for number in [signal.SIGTTOU, signal.SIGTSTP]:
+        for number in [signal.SIGTTOU, signal.SIGTSTP, signal.SIGHUP]:
             signal.signal(number, signal.SIG_DFL)
 
     set_tostop(tostop)
-    with open("s.txt", "w") as file:
-        file.write(scenario or "")
-    command = [os.environ["PROGRAM"], *(["s.txt"] if scenario else [])]
+    arguments = [scenario_file(scenario)] if scenario else []
     streams = {"stdout": DEVICE, "stderr": DEVICE, **streams}
-    with subprocess.Popen(command, text=True, preexec_fn=enter_job, **streams) as process:
-        try:
-            yield process
-        finally:
-            process.kill()
+    with running(*arguments, preexec_fn=enter_job, **streams) as process:
+        yield process
     os.tcsetpgrp(DEVICE, os.getpgrp())
     assert not select.select([WINDOW], [], [], 0)[0], os.read(WINDOW, 4096)
 
@@ -72,22 +77,26 @@ def kill(process, number):
     return process.wait(1)
 
 
+@cases(number=STOP_SIGNALS)
 def background_run_is_gone_after_kill(number):
     with job(CALM, "bg") as process:
         time.sleep(0.5)
         assert kill(process, number) == 1
 
 
+@cases()
 def refused_lines_are_reported():
     with job(CALM, "bg", stderr=subprocess.PIPE) as process:
         assert (process.wait(5), process.stderr.read()) == (1, "cannot write\n")
 
 
+@cases(dict(scenario=None, code=2), dict(scenario=MALFORMED, code=4))
 def refused_message_keeps_exit_code(scenario, code):
     with job(scenario, "bg") as process:
         assert process.wait(5) == code
 
 
+@cases(number=STOP_SIGNALS, tostop=[False, True])
 def suspended_run_is_gone_after_kill(number, tostop):
     with job(CALM, "fg", tostop) as process:
         expect_shown(STARTED)
@@ -96,16 +105,19 @@ def suspended_run_is_gone_after_kill(number, tostop):
         expect_shown("" if tostop else SHUT_DOWN)
 
 
-def waiting_write_keeps_no_run_alive(number, scenario, codes):
+@cases(number=STOP_SIGNALS, scenario=[CALM, MALFORMED])
+def waiting_write_keeps_no_run_alive(number, scenario):
     """Ctrl-S holds up a write. By the time it could go on, the run is in the background."""
-    termios.tcflow(DEVICE, termios.TCOOFF)
+    codes = [1] if scenario == CALM else [4, -number]  # A refusal's two endings are due at once.
+    TERMINAL.ctrl_s()
     with job(scenario, "fg") as process:
         time.sleep(0.5)
         ctrl_z(process)
-        termios.tcflow(DEVICE, termios.TCOON)
+        TERMINAL.ctrl_q()
         assert kill(process, number) in codes
 
 
+@cases(number=STOP_SIGNALS)
 def late_tostop_keeps_no_run_alive(number):
     with job(CALM, "bg", tostop=False) as process:
         expect_shown(STARTED)
@@ -113,55 +125,33 @@ def late_tostop_keeps_no_run_alive(number):
         assert kill(process, number) == 1
 
 
+@cases()
 def resumed_run_loses_no_line():
     """There are more lines than the terminal holds, so a write is waiting at Ctrl-Z."""
-    zones = [f"z{index:05}" for index in range(20_000)]
-    scenario = "config 1 60000 150 100 1 0\nsensor s 0:10:0\n"
-    with job(scenario + "".join(f"zone {zone} s\n" for zone in zones), "fg") as process:
+    scenario = ["config 1 60000 150 100 1 0", "sensor s 0:10:0"]
+    with job(scenario + zone_lines(MANY_ZONES), "fg") as process:
         select.select([WINDOW], [], [])
         time.sleep(0.5)
         ctrl_z(process)
         fg(process)
         forms = ["0 STOP {} startup\n", "1 CLEAR {}\n", "END {} open\n"]
-        expect_shown("".join(form.format(zone) for form in forms for zone in zones))
+        expect_shown("".join(form.format(zone) for form in forms for zone in MANY_ZONES))
         assert process.wait(1) == 0
 
 
+@cases(dict(place="fg", tostop=True), dict(place="bg", tostop=False))
 def terminal_takes_lines(place, tostop):
     with job(CALM, place, tostop) as process:
         expect_shown(STARTED)
         assert kill(process, signal.SIGTERM) == 0
         expect_shown(SHUT_DOWN)
-    with job("zone a ghost", place, tostop) as process:
+    with job(MALFORMED, place, tostop) as process:
         expect_shown("malformed\n")
         assert process.wait(1) == 4
 
 
+@cases()
 def redirected_run_is_left_alone():
     with job(CALM, "bg", stdout=subprocess.PIPE) as process:
         assert process.stdout.read(len(STARTED)) == STARTED
         assert (kill(process, signal.SIGTERM), process.stdout.read()) == (0, SHUT_DOWN)
-
-
-# Only the leader of a new session can take a terminal.
-if sys.argv[1:] != ["shell"]:
-    sys.exit(subprocess.run([sys.executable, __file__, "shell"], start_new_session=True).returncode)
-signal.signal(signal.SIGTTOU, signal.SIG_IGN)
-WINDOW, DEVICE = os.openpty()
-fcntl.ioctl(DEVICE, termios.TIOCSCTTY, 0)
-signal.signal(signal.SIGHUP, lambda *_: None)  # The window closes as this script ends.
-
-terminal_takes_lines("fg", tostop=True)
-terminal_takes_lines("bg", tostop=False)
-redirected_run_is_left_alone()
-resumed_run_loses_no_line()
-for number in STOP_SIGNALS:
-    suspended_run_is_gone_after_kill(number, tostop=False)
-    suspended_run_is_gone_after_kill(number, tostop=True)
-    background_run_is_gone_after_kill(number)
-    late_tostop_keeps_no_run_alive(number)
-    waiting_write_keeps_no_run_alive(number, CALM, [1])
-    waiting_write_keeps_no_run_alive(number, "zone a ghost", [4, -number])  # Both are due at once.
-refused_lines_are_reported()
-refused_message_keeps_exit_code(None, 2)
-refused_message_keeps_exit_code("zone a ghost", 4)

@@ -6,13 +6,16 @@ import os
 import select
 import signal
 import socket
-import subprocess
-import termios
 import time
 
+from harness import HEEDED_SIGNALS, Terminal, cases, inheriting, running, scenario_file
+
 # The arguments, the exit code and the message.
-REFUSALS = [([], 2, b"usage"), (["none.txt"], 3, b"cannot read"), (["bad.txt"], 4, b"malformed")]
-STOP_SIGNALS = [signal.SIGINT, signal.SIGTERM, signal.SIGHUP]
+REFUSALS = [
+    ([], 2, b"usage"),
+    (["none.txt"], 3, b"cannot read"),
+    ([scenario_file(["zone a ghost"])], 4, b"malformed"),
+]
 
 
 # Each stuck stream gives its end for writing, and a function that frees it and returns the other.
@@ -34,15 +37,13 @@ def full_socket():
 
 @contextlib.contextmanager
 def paused_terminal():
-    window, device = os.openpty()
-
     def resume():
-        termios.tcflow(device, termios.TCOON)
-        return window
+        terminal.ctrl_q()
+        return terminal.window.fileno()
 
-    with open(window, "rb"), open(device, "wb"):
-        termios.tcflow(device, termios.TCOOFF)
-        yield device, resume
+    with Terminal() as terminal:
+        terminal.ctrl_s()
+        yield terminal.device, resume
 
 
 def fill(writer):
@@ -60,26 +61,21 @@ def stuck_runs(number, inherited):
         runs = []
         for refusal, stream in itertools.product(REFUSALS, [full_pipe, full_socket, paused_terminal]):
             stderr, resume = stack.enter_context(stream())
-            process = subprocess.Popen(
-                [os.environ["PROGRAM"], *refusal[0]],
-                stdout=subprocess.PIPE,
-                stderr=stderr,
-                preexec_fn=lambda: signal.signal(number, inherited),
-            )
-            stack.enter_context(process)
-            stack.callback(process.kill)
-            runs.append((process, resume, refusal))
+            run = running(*refusal[0], stderr=stderr, **inheriting(number, inherited))
+            runs.append((stack.enter_context(run), resume, refusal))
         time.sleep(1)
         yield runs
 
 
+@cases(*HEEDED_SIGNALS)
 def signal_ends_refused_run(number, inherited):
     with stuck_runs(number, inherited) as runs:
         for process, _, refusal in runs:
             process.send_signal(number)
-            assert (process.wait(1), process.stdout.read()) == (-number, b""), refusal
+            assert (process.wait(1), process.stdout.read()) == (-number, ""), refusal
 
 
+@cases()
 def slow_reader_gets_message():
     """It's slower than any wait after a signal, and a hang-up under nohup isn't one (R10)."""
     with stuck_runs(signal.SIGHUP, signal.SIG_IGN) as runs:
@@ -91,12 +87,4 @@ def slow_reader_gets_message():
             while not received.endswith(b"\n") and select.select([reader], [], [], 5)[0]:
                 received += os.read(reader, 65536)
             assert received.lstrip(b"\0").replace(b"\r", b"") == message + b"\n", message
-            assert (process.wait(1), process.stdout.read()) == (code, b""), message
-
-
-with open("bad.txt", "w") as file:
-    file.write("zone a ghost\n")
-for setup in itertools.product(STOP_SIGNALS, [signal.SIG_DFL, signal.SIG_IGN]):
-    if setup != (signal.SIGHUP, signal.SIG_IGN):
-        signal_ends_refused_run(*setup)
-slow_reader_gets_message()
+            assert (process.wait(1), process.stdout.read()) == (code, ""), message
