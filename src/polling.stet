@@ -12,7 +12,7 @@
 //    call or pause canceled, records `timeout`, and is called for the next round.
 // 3. The outcomes of the round that has ended are returned, to be judged.
 //
-// At the last round's deadline, the pending calls are canceled all together, and none is made.
+// At the last round's deadline, the pending calls are canceled all together, and no more are made.
 import tasks
 import ./anemometers { Anemometers }
 import ./rules { Outcome, Outcomes }
@@ -56,7 +56,8 @@ fn poll(
     last Tally.close(round) returned found and is_filed_by_name(result, sensors, found)
   }
 
-  if not Tally.is_open(round) { start_round(round, deadline) }  // The round before ended early.
+  // It's already under way if the round before lasted until its deadline.
+  if not Tally.is_open(round) { start_round(round, deadline) }
   wait_for_outcomes(round, deadline)
   if Clock.monotonic() >= deadline { pass_deadline(round, next_deadline) }
   if tasks.is_canceled() { fail Canceled {} }
